@@ -1,0 +1,115 @@
+// The state that all connections share: who is in which room, and what each has yet to be sent.
+// A change runs on a draft, so one that's refused, or that panics, leaves the state as it was.
+import shared_state { SharedState, Table, Tx, Visitor }
+import tasks
+import ./command { Command, Name, Refused }
+
+const max_members = 4
+const max_outbox_size = 64 << 10  // A client that falls further behind than this is disconnected.
+const output_added = tasks.Notify.new()
+
+pub shared port Shared = SharedState<Hall>
+
+// What a client has yet to be sent. If `is_last` is set, its connection ends after that.
+pub data Outbox { text: Text = "", is_last: Bool = false }
+
+data Client { outbox: Outbox = Outbox {}, room: Name? = none }
+data Member { client: Int, name: Name }
+data Room { members: List<Member> = [] }
+
+// A room exists only while it has a member, so the listener's limit on clients bounds both tables.
+pub type Hall {
+  clients: Table<Int, Client> = Table(),
+  rooms: Table<Text, Room> = Table(),
+  last_client: Int = 0,
+}
+
+fn Hall.visit_tables(edit self, edit visitor: Visitor) {
+  @clients.visit(edit visitor)
+  @rooms.visit(edit visitor)
+}
+
+pub fn new() -> SharedState<Hall> { shared_state.new(Hall {}, Hall.visit_tables) }
+
+// Returns the new client's id.
+pub fn Hall.connect(edit self) -> Int {
+  @last_client += 1
+  @clients.put(@last_client, Client {})
+  @last_client
+}
+
+pub fn Hall.disconnect(edit self, edit tx: Tx, client: Int) {
+  if @clients.at(client).room is some(room) { @leave(edit tx, client, room) }
+  @clients.remove(client)
+}
+
+pub fn Hall.run(edit self, edit tx: Tx, client: Int, command: Command) {
+  match command {
+    :join(name, room) => @join(edit tx, client, name, room)
+    :leave => {
+      @leave(edit tx, client, @room_of(client))
+      @tell(edit tx, client, "You left the room.\n")
+    }
+    :quit => {
+      @tell(edit tx, client, "Goodbye.\n")
+      @clients.at_to_edit(client).outbox.is_last = true
+    }
+  }
+}
+
+fn Hall.room_of(self, client: Int) -> Name {
+  @clients.at(client).room else fail Refused { reason: "Join a room first: join NAME [ROOM]" }
+}
+
+fn Hall.join(edit self, edit tx: Tx, client: Int, name: Name, room_name: Name) {
+  if @clients.at(client).room is some(current) {
+    fail Refused { reason: "You're already in room {current}." }
+  }
+
+  edit room = @rooms.get_or_insert(room_name, Room {})
+  if room.members.size >= max_members {
+    fail Refused { reason: "Room {room_name} is full. Name another: join {name} ROOM" }
+  }
+
+  if room.members.any(member => member.name == name) {
+    fail Refused { reason: "Somebody in room {room_name} already has that name." }
+  }
+
+  room.members.push(Member { client, name })
+  names = room.members.map(member => member.name).join(", ")
+  @clients.at_to_edit(client).room = room_name
+  @tell_room(edit tx, room_name, "{name} joined room {room_name}. Here now: {names}.\n")
+}
+
+fn Hall.leave(edit self, edit tx: Tx, client: Int, room_name: Name) {
+  @clients.at_to_edit(client).room = none
+  edit room = @rooms.at_to_edit(room_name)
+  at = room.members.find_where(member => member.client == client)
+    else panic("a client is a member of its room")
+  leaver = room.members.remove(at)
+  if room.members.is_empty() { return @rooms.remove(room_name) }
+  @tell_room(edit tx, room_name, "{leaver.name} left.\n")
+}
+
+// This is woken whenever the client's outbox grows.
+pub fn output_for(client: Int) -> tasks.Notify { output_added.derive(client) }
+
+pub fn Hall.has_output(self, client: Int) -> Bool { @clients.at(client).outbox.text != "" }
+
+pub fn Hall.take_outbox(edit self, client: Int) -> Outbox {
+  replace(edit @clients.at_to_edit(client).outbox, Outbox {})
+}
+
+fn Hall.tell(edit self, edit tx: Tx, client: Int, text: Str) {
+  edit outbox = @clients.at_to_edit(client).outbox
+  if outbox.is_last { return }
+  outbox.is_last = outbox.text.size + text.size > max_outbox_size
+  outbox.text.add(if outbox.is_last { "You fell too far behind. Goodbye.\n" } else { text })
+  tx.wake_all(output_for(client))
+}
+
+fn Hall.tell_room(edit self, edit tx: Tx, room_name: Str, text: Str) {
+  for client in @rooms.at(room_name).members.map(member => member.client) {
+    @tell(edit tx, client, text)
+  }
+}

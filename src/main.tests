@@ -1,0 +1,88 @@
+// These tests run the real main on a simulated network and clock.
+import tasks
+import server/scenarios { checkpoint, close, send_sigterm, wait, write_bytes }
+
+fn with_server(scenario: fn()) {
+  scenarios.run(main, settings: ["--listen", "127.0.0.1:8090"], scenario)
+}
+
+// Sends text on the named connection, which stays open, and returns what arrives within a second.
+fn send(connection: Str, text: Str) -> Text {
+  write_bytes(connection, text, 1s).bytes().utf8_lossy()
+}
+
+fn receive(connection: Str) -> Text { send(connection, "") }
+
+// Connects each name, has it join the room, and reads all that they've been sent.
+fn gather(names: [Str], room: Str = "main") {
+  for name in names {
+    expect send(name, "join {name} {room}\n").contains("{name} joined")
+  }
+
+  for name in names { _ = receive(name) }
+}
+
+test "players in a room hear who comes and goes, and other rooms don't" with scenarios {
+  with_server(() => {
+    gather(["ann"])
+    gather(["cy"], "attic")
+    expect receive("bob").starts_with("Welcome to The Bag of All Bags.")
+    expect send("bob", "JOIN Bob\r\n") == "bob joined room main. Here now: ann, bob.\n"
+    expect send("bob", "leave\n") == "You left the room.\n"
+    expect receive("ann") == "bob joined room main. Here now: ann, bob.\nbob left.\n"
+    expect receive("cy") == ""
+  })
+}
+
+test "a name is free again once its connection drops or quits" with scenarios {
+  with_server(() => {
+    gather(["ann", "bob"])
+    expect send("new", "join bob\n").ends_with("! Somebody in room main already has that name.\n")
+    close("bob")
+    expect receive("ann") == "bob left.\n"
+    expect send("new", "join bob\n").starts_with("bob joined")
+    expect send("new", "join bob attic\n") == "! You're already in room main.\n"
+
+    reply = write_bytes("new", "quit\n", 1s)
+    expect reply.bytes() == "Goodbye.\n"
+    expect reply.is_closed()
+    expect receive("ann").ends_with("bob left.\n")
+  })
+}
+
+test "a bad line is refused, and the connection stays open" with scenarios {
+  with_server(() => {
+    _ = receive("ann")
+    expect send("ann", "dance\n").starts_with("! That isn't a command.")
+    expect send("ann", "{"x".repeat(5000)}\n\n") == "! That line is too long.\n"
+    expect send("ann", "leave\n") == "! Join a room first: join NAME [ROOM]\n"
+    expect send("ann", "join ann\n").starts_with("ann joined")
+  })
+}
+
+test "of five who join at once, four get in" with scenarios {
+  with_server(() => {
+    replies = simulate(only: [], () => tasks.map_index(5, i => send("p{i}", "join p{i}\n")))
+    expect replies.count(reply => reply.contains("! Room main is full.")) == 1
+  })
+}
+
+test "a player is dropped after an hour of silence" with scenarios {
+  with_server(() => {
+    gather(["ann"])
+    wait(59m)
+    expect receive("ann") == ""
+    wait(2m)
+    expect receive("ann") == "You've been silent for too long. Goodbye.\n"
+  })
+}
+
+test "a shutdown says goodbye, and doesn't wait for the players" with scenarios {
+  with_server(() => {
+    gather(["ann"])
+    since = checkpoint()
+    send_sigterm()
+    expect receive("ann") == "The server is shutting down. Goodbye.\n"
+    expect since.exit_codes() == [0]
+  })
+}
