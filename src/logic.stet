@@ -1,0 +1,102 @@
+// Settles yes-or-no questions whose answers depend on each other, even in circles. The result is
+// what logicians call the well-founded model. This module knows nothing of bags.
+//
+// A question is an index into a list of rules, and into the list of findings for those rules.
+
+pub type Verdict = yes | no | unsettled
+
+// That another question's answer is yes, or that it's no.
+pub data Condition { question: Size, wants_yes: Bool }
+
+// One way to reach a yes, which needs all of its conditions. With none, it's a plain fact.
+pub data Way { conditions: List<Condition> }
+
+// A question's answer is yes if any of these ways works out.
+pub data Rule { ways: List<Way> }
+
+// For a yes or a no, `step` is the step of the reasoning that settled it. For an unsettled
+// question, it's the pass in which `rule_out_circles` reopened it.
+pub data Finding { verdict: Verdict, step: Int }
+
+pub fn Condition.is_met(self, findings: [Finding]) -> Bool {
+  findings[@question].verdict == if @wants_yes { Verdict.yes } else { Verdict.no }
+}
+
+pub fn Condition.is_broken(self, findings: [Finding]) -> Bool {
+  findings[@question].verdict == if @wants_yes { Verdict.no } else { Verdict.yes }
+}
+
+pub fn Way.is_met(self, findings: [Finding]) -> Bool {
+  @conditions.all(condition => condition.is_met(findings))
+}
+
+pub fn Way.is_broken(self, findings: [Finding]) -> Bool {
+  @conditions.any(condition => condition.is_broken(findings))
+}
+
+fn Rule.is_met(self, findings: [Finding]) -> Bool { @ways.any(way => way.is_met(findings)) }
+
+fn Rule.is_broken(self, findings: [Finding]) -> Bool { @ways.all(way => way.is_broken(findings)) }
+
+// Works outward from the plain facts. Each step reads only what earlier steps found, so it can't
+// matter which question it looks at first.
+pub fn settle(rules: [Rule]) -> List<Finding> {
+  var known = List.filled(rules.size, Finding { verdict: :unsettled, step: 0 }), step = 0
+  loop {
+    step += 1
+    var next = follow_rules(rules, known, step)
+    if next == known {
+      next = rule_out_circles(rules, known, step)
+      if has_same_verdicts(next, known) { return next }
+    }
+
+    known = next
+  }
+}
+
+fn has_same_verdicts(a: [Finding], b: [Finding]) -> Bool {
+  a.map(finding => finding.verdict) == b.map(finding => finding.verdict)
+}
+
+// Settles each question whose answer follows directly from what's known.
+fn follow_rules(rules: [Rule], known: [Finding], step: Int) -> List<Finding> {
+  var next = copy known
+  for question, rule in rules {
+    if known[question].verdict != :unsettled { continue }
+    if rule.is_met(known) {
+      next[question] = Finding { verdict: :yes, step }
+    } else if rule.is_broken(known) {
+      next[question] = Finding { verdict: :no, step }
+    }
+  }
+
+  next
+}
+
+// Answers no to the questions that could only be yes by assuming each other. It supposes that
+// every unsettled question is a no, and then reopens each that still has a way to be yes.
+fn rule_out_circles(rules: [Rule], known: [Finding], step: Int) -> List<Finding> {
+  var supposed = known.map(finding => {
+    if finding.verdict == :unsettled { Finding { verdict: :no, step } } else { finding }
+  })
+
+  var pass = 0
+  loop {
+    pass += 1
+    next = reopen(rules, known, supposed, pass)
+    if next == supposed { return next }
+    supposed = next
+  }
+}
+
+fn reopen(rules: [Rule], known: [Finding], supposed: [Finding], pass: Int) -> List<Finding> {
+  var next = copy supposed
+  for question, rule in rules {
+    is_supposed = known[question].verdict == :unsettled and supposed[question].verdict == :no
+    if is_supposed and not rule.is_broken(supposed) {
+      next[question] = Finding { verdict: :unsettled, step: pass }
+    }
+  }
+
+  next
+}
