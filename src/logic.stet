@@ -2,6 +2,7 @@
 // what logicians call the well-founded model. This module knows nothing of bags.
 //
 // A question is an index into a list of rules, and into the list of findings for those rules.
+part justified
 
 pub type Verdict = yes | no | unsettled
 
@@ -34,15 +35,29 @@ pub fn Way.is_broken(self, findings: [Finding]) -> Bool {
   @conditions.any(condition => condition.is_broken(findings))
 }
 
-fn Rule.is_met(self, findings: [Finding]) -> Bool { @ways.any(way => way.is_met(findings)) }
+fn Rule.is_met(self, findings: [Finding]) -> Bool {
+  claim result == follows(self, findings)
 
-fn Rule.is_broken(self, findings: [Finding]) -> Bool { @ways.all(way => way.is_broken(findings)) }
+  @ways.any(way => way.is_met(findings))
+}
+
+fn Rule.is_broken(self, findings: [Finding]) -> Bool {
+  claim result == is_closed(self, findings)
+
+  @ways.all(way => way.is_broken(findings))
+}
 
 // Works outward from the plain facts. Each step reads only what earlier steps found, so it can't
 // matter which question it looks at first.
 pub fn settle(rules: [Rule]) -> List<Finding> {
+  claim is_right(rules, result)
+  claim terminates
+
   var known = List.filled(rules.size, Finding { verdict: :unsettled, step: 0 }), step = 0
   loop {
+    invariant is_right_so_far(rules, known, step)
+    decreases open_count(known)
+
     step += 1
     var next = follow_rules(rules, known, step)
     if next == known {
@@ -60,8 +75,24 @@ fn has_same_verdicts(a: [Finding], b: [Finding]) -> Bool {
 
 // Settles each question whose answer follows directly from what's known.
 fn follow_rules(rules: [Rule], known: [Finding], step: Int) -> List<Finding> {
+  proved require is_right_so_far(rules, known, step - 1)
+  claim is_right_so_far(rules, result, step)
+  claim if result == known { leaves_nothing_met(rules, known) }
+  claim result == known or open_count(result) < open_count(known)
+
   var next = copy known
   for question, rule in rules {
+    invariant next.size == known.size
+    invariant every at in 0..known.size {
+      if at < question {
+        is_followed(rules[at], known, step, known[at], next[at])
+      } else {
+        next[at] == known[at]
+      }
+    }
+
+    invariant next == known or open_count(next) < open_count(known)
+
     if known[question].verdict != :unsettled { continue }
     if rule.is_met(known) {
       next[question] = Finding { verdict: :yes, step }
@@ -76,12 +107,23 @@ fn follow_rules(rules: [Rule], known: [Finding], step: Int) -> List<Finding> {
 // Answers no to the questions that could only be yes by assuming each other. It supposes that
 // every unsettled question is a no, and then reopens each that still has a way to be yes.
 fn rule_out_circles(rules: [Rule], known: [Finding], step: Int) -> List<Finding> {
+  proved require is_right_so_far(rules, known, step - 1)
+  claim is_supposition(rules, known, result, step)
+  claim is_right_so_far(rules, result, step)
+
   var supposed = known.map(finding => {
     if finding.verdict == :unsettled { Finding { verdict: :no, step } } else { finding }
   })
 
   var pass = 0
   loop {
+    invariant is_supposition(rules, known, supposed, step)
+    invariant every at in 0..supposed.size {
+      if supposed[at].verdict == :unsettled { supposed[at].step <= pass }
+    }
+
+    decreases supposed.size - open_count(supposed)
+
     pass += 1
     next = reopen(rules, known, supposed, pass)
     if next == supposed { return next }
@@ -90,8 +132,27 @@ fn rule_out_circles(rules: [Rule], known: [Finding], step: Int) -> List<Finding>
 }
 
 fn reopen(rules: [Rule], known: [Finding], supposed: [Finding], pass: Int) -> List<Finding> {
+  proved require known.size == rules.size, supposed.size == rules.size
+  claim result.size == supposed.size
+  claim every at in 0..supposed.size {
+    is_reopened(rules[at], known[at], supposed, pass, supposed[at], result[at])
+  }
+
+  claim result == supposed or open_count(result) > open_count(supposed)
+
   var next = copy supposed
   for question, rule in rules {
+    invariant next.size == supposed.size
+    invariant every at in 0..supposed.size {
+      if at < question {
+        is_reopened(rules[at], known[at], supposed, pass, supposed[at], next[at])
+      } else {
+        next[at] == supposed[at]
+      }
+    }
+
+    invariant next == supposed or open_count(next) > open_count(supposed)
+
     is_supposed = known[question].verdict == :unsettled and supposed[question].verdict == :no
     if is_supposed and not rule.is_broken(supposed) {
       next[question] = Finding { verdict: :unsettled, step: pass }
