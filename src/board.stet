@@ -1,0 +1,99 @@
+// Works out what's in each bag, by turning the labels into rules for the logic module.
+import ./cards { Label }
+import ./logic { Condition, Finding, Rule, Verdict, Way }
+import ./things { Bag, Color, Thing, max_bags, max_things }
+
+// Each bag's label. A bag without one holds nothing.
+pub data Board { labels: List<Label?> } where labels.size <= max_bags
+
+// Is this thing in this bag?
+pub data Question { thing: Thing, bag: Bag }
+
+pub fn Question.index(self) -> Size { @bag * max_things + @thing.index() }
+
+pub fn Question.from_index(index: Int) -> Question {
+  Question { thing: Thing.from_index(index % max_things), bag: index / max_things }
+}
+
+// A board's rules and findings, both by `Question.index`.
+pub type Contents {
+  pub readonly board: Board,
+  pub readonly rules: List<Rule>,
+  pub readonly findings: List<Finding>,
+}
+
+pub fn Board.work_out(self) -> Contents {
+  rules = List.filled_by(@labels.size * max_things, index => @rule_for(Question.from_index(index)))
+  findings = logic.settle(rules)
+  Contents { board: self, rules, findings }
+}
+
+pub fn Contents.verdict(self, thing: Thing, bag: Bag) -> Verdict {
+  @findings[Question { thing, bag }.index()].verdict
+}
+
+// Returns the things about which the bag has this verdict.
+pub fn Contents.list(self, bag: Bag, verdict: Verdict) -> List<Thing> {
+  @board.things().filter(thing => @verdict(thing, bag) == verdict)
+}
+
+pub fn Board.bags(self) -> List<Bag> { List.filled_by(@labels.size, bag => Bag(bag)) }
+
+pub fn Board.things(self) -> List<Thing> { things.in_play(@labels.size) }
+
+pub fn Board.has(self, thing: Thing) -> Bool { thing is not :bag(bag) or bag < @labels.size }
+
+// What each card means.
+fn Board.rule_for(self, question: Question) -> Rule {
+  thing = question.thing
+  Label { card, named } = @labels[question.bag] else return plainly(false)
+  if not @has(thing) { return plainly(false) }
+
+  match (card, thing) {
+    (:colored(color), _) => plainly(thing.color() == color)
+    (:inside, _) => all_of([is_in(thing, named[0])])
+    (:outside, _) => all_of([is_out(thing, named[0])])
+    (:in_either, _) => any_of([is_in(thing, named[0]), is_in(thing, named[1])])
+    (:in_first_only, _) => all_of([is_in(thing, named[0]), is_out(thing, named[1])])
+    (:nested_inside, _) => Rule {
+      ways: @bags()
+        .map(inner => Way { conditions: [is_in(:bag(inner), named[0]), is_in(thing, inner)] }),
+    }
+    (:shaped(shape), :trinket(_, its_shape)) => plainly(its_shape == shape)
+    (:shaped(shape), :bag(bag)) =>
+      any_of(Color.all.map(color => is_in(:trinket(color, shape), bag)))
+
+    // The other cards take only bags.
+    (_, :trinket(_, _)) => plainly(false)
+    (:all_bags, :bag(_)) => plainly(true)
+    (:empty_bags, :bag(bag)) => all_of(@things().map(item => is_out(item, bag)))
+    (:self_holders, :bag(bag)) => all_of([is_in(thing, bag)])
+    (:non_self_holders, :bag(bag)) => all_of([is_out(thing, bag)])
+    (:holders_of_color(color), :bag(bag)) => any_of(@colored(color).map(item => is_in(item, bag)))
+    (:non_holders_of_color(color), :bag(bag)) =>
+      all_of(@colored(color).map(item => is_out(item, bag)))
+    (:non_holders_of, :bag(bag)) => all_of([is_out(:bag(named[0]), bag)])
+  }
+}
+
+fn Board.colored(self, color: Color) -> List<Thing> {
+  @things().filter(thing => thing.color() == color)
+}
+
+fn is_in(thing: Thing, bag: Bag) -> Condition {
+  Condition { question: Question { thing, bag }.index(), wants_yes: true }
+}
+
+fn is_out(thing: Thing, bag: Bag) -> Condition {
+  Condition { question: Question { thing, bag }.index(), wants_yes: false }
+}
+
+fn plainly(fits: Bool) -> Rule {
+  if fits { all_of([]) } else { any_of([]) }
+}
+
+fn all_of(take conditions: List<Condition>) -> Rule { Rule { ways: [Way { conditions }] } }
+
+fn any_of(conditions: [Condition]) -> Rule {
+  Rule { ways: conditions.map(condition => Way { conditions: [condition] }) }
+}
