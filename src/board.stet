@@ -21,8 +21,23 @@ pub type Contents {
   pub readonly rules: List<Rule>,
   pub readonly findings: List<Finding>,
 }
+  claim logic.is_right(@rules, @findings)
 
 pub fn Board.work_out(self) -> Contents {
+  // A bag of all bags that don't hold themselves is always unsettled about itself.
+  claim every bag: Bag {
+    if @labels.get(bag) is some(some(label)) and label.card == :non_self_holders {
+      result.verdict(:bag(bag), bag) == :unsettled
+    }
+  }
+
+  // A bag of all bags that hold themselves never gets into itself by assuming that it's there.
+  claim every bag: Bag {
+    if @labels.get(bag) is some(some(label)) and label.card == :self_holders {
+      result.verdict(:bag(bag), bag) == :no
+    }
+  }
+
   rules = List.filled_by(@labels.size * max_things, index => @rule_for(Question.from_index(index)))
   findings = logic.settle(rules)
   Contents { board: self, rules, findings }

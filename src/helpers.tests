@@ -1,4 +1,5 @@
 // Boards for tests.
+import random
 import ./board { Board }
 import ./cards { Card, Label }
 import ./things { Bag }
@@ -16,3 +17,50 @@ pub fn labeled(plays: [(Str, Card, Str)]) -> Board {
 fn no_label() -> Label? { none }
 
 fn bag_named(letter: u8) -> Bag { letter - 'A' }
+
+pub type Players = Int where 2 <= it <= 4
+
+// One bag's label before it's fitted to a board. Generated tests draw these.
+pub data Draft { card: Card?, first: Bag, second: Bag }
+
+pub fn drafted(players: Players, drafts: [Draft; 12]) -> Board {
+  count = 3 * players
+  labels = drafts[..count].map(draft => draft.card.map(card => {
+    named = [draft.first, draft.second][..card.blank_count()].map(bag => Bag(bag % count))
+    Label { card, named }
+  }))
+
+  Board { labels }
+}
+
+const every_card: List<Card> = [
+  :colored(:red),
+  :shaped(:key),
+  :all_bags,
+  :empty_bags,
+  :self_holders,
+  :non_self_holders,
+  :holders_of_color(:red),
+  :non_holders_of_color(:green),
+  :non_holders_of,
+  :inside,
+  :outside,
+  :in_either,
+  :in_first_only,
+  :nested_inside,
+]
+
+// Every bag is labeled, so these have longer circles than most generated boards.
+pub fn busy_board(seed: Int) -> Board {
+  var rng = random.new(seed), labels = List<Label?>()
+  count = 3 * rng.between(2, 4)
+  for _ in 0..count {
+    card = every_card[rng.below(every_card.size)]
+    labels.push(Label {
+      card,
+      named: List.filled_by(card.blank_count(), _ => Bag(rng.below(count))),
+    })
+  }
+
+  Board { labels }
+}
