@@ -52,6 +52,17 @@ pub fn Contents.list(self, bag: Bag, verdict: Verdict) -> List<Thing> {
   @board.things().filter(thing => @verdict(thing, bag) == verdict)
 }
 
+pub fn Contents.worth(self, bag: Bag) -> Int {
+  @board.things().sum(thing => points(@verdict(thing, bag)))
+}
+
+// What a thing is worth to a bag.
+pub table points(verdict: Verdict) -> Int {
+  :yes       => 1
+  :no        => 0
+  :unsettled => -1
+}
+
 pub fn Board.bags(self) -> List<Bag> { List.filled_by(@labels.size, bag => Bag(bag)) }
 
 pub fn Board.things(self) -> List<Thing> { things.in_play(@labels.size) }

@@ -54,3 +54,35 @@ pub fn Label.phrase(self) -> Text {
 
 expect Label { card: :colored(:red) }.phrase() == "everything red"
 expect Label { card: :in_first_only, named: [3, 11] }.phrase() == "everything in D but not in L"
+
+// Returns every card in the game, unshuffled.
+pub fn full_deck() -> List<Card> {
+  var deck = List<Card>()
+  for color in Color.all {
+    deck.extend([
+      :colored(color),
+      :colored(color),
+      :holders_of_color(color),
+      :non_holders_of_color(color),
+    ])
+  }
+
+  for shape in Shape.all { deck.push(:shaped(shape)) }
+  for (card, copies) in other_cards { deck.grow_by(copies, card) }
+  deck
+}
+
+const other_cards: List<(Card, Size)> = [
+  (:all_bags, 1),
+  (:empty_bags, 2),
+  (:self_holders, 2),
+  (:non_self_holders, 4),
+  (:non_holders_of, 3),
+  (:inside, 6),
+  (:outside, 5),
+  (:in_either, 3),
+  (:in_first_only, 4),
+  (:nested_inside, 3),
+]
+
+expect full_deck().size == 48

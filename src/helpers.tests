@@ -2,6 +2,7 @@
 import random
 import ./board { Board }
 import ./cards { Card, Label }
+import ./game { Game }
 import ./things { Bag }
 
 // Returns a board for two players, such as `labeled([("A", :inside, "D")])`.
@@ -64,3 +65,10 @@ pub fn busy_board(seed: Int) -> Board {
 
   Board { labels }
 }
+
+pub fn names(count: Players) -> List<Text> {
+  ["ann", "bob", "cy", "di"][..count].map(name => copy name)
+}
+
+// Deals these cards first, five to a player, and then a full deck.
+pub fn stacked(count: Players, top: [Card]) -> Game { Game(names(count), top + cards.full_deck()) }

@@ -1,0 +1,114 @@
+import random
+import ./helpers { Players, names, stacked }
+
+const duel: List<Card> = [
+  :outside,
+  :colored(:red),
+  :inside,
+  :all_bags,
+  :all_bags,
+  :inside,
+  :non_self_holders,
+  :all_bags,
+  :all_bags,
+  :all_bags,
+]
+
+fn scores(game: Game) -> List<Int> { game.players.map(player => player.score) }
+
+fn pass_turn(edit game: Game) -> Seat {
+  seat = game.mover() else panic("the game is on")
+  game.pass(seat)
+  seat
+}
+
+test "sure contents score at the end of each round, and unsettled ones cost" {
+  var game = stacked(2, duel)
+  game.play(0, Move { slot: 1, bag: 0 })
+  expect scores(game) == [0, 0]
+
+  // A has three trinkets and two bags. D has B, C, E and F, and is unsettled about itself.
+  game.play(1, Move { slot: 1, bag: 3 })
+  expect scores(game) == [5, 3]
+
+  // A and E are unsettled about all fifteen things, and so D is about A and E too.
+  game.play(1, Move { slot: 0, bag: 4, named: [0] })
+  game.play(0, Move { slot: 0, bag: 0, named: [4] })
+  expect scores(game) == [5 - 15, 3 - 15 + 0]
+}
+
+test "each foul is named" {
+  var game = stacked(2, duel)
+  expect game.play(1, Move { slot: 1, bag: 3 }) fails :out_of_turn(0)
+  expect game.pass(1) fails :out_of_turn(0)
+  expect game.play(0, Move { slot: 1, bag: 3 }) fails :not_your_bag(3)
+  expect game.play(0, Move { slot: 0, bag: 0 }) fails :wrong_blanks(:outside)
+  expect game.play(0, Move { slot: 1, bag: 0, named: [3] }) fails :wrong_blanks(_)
+  expect game.play(0, Move { slot: 0, bag: 0, named: [1] }) fails :not_a_rivals_bag(1)
+  expect game.play(0, Move { slot: 0, bag: 0, named: [6] }) fails :not_a_rivals_bag(6)
+}
+
+test "everyone moves once a round, and last equally often" {
+  count: Players = each(2..=4)
+  var game = stacked(count, []), order = List<Seat>()
+  while not game.is_over() { order.push(pass_turn(edit game)) }
+
+  rounds = order.chunks(count).map(round => copy round)
+  expect rounds.size == game.round_count()
+  expect rounds.all(round => round.sorted() == List.filled_by(count, seat => Seat(seat)))
+  for seat in 0..count {
+    expect rounds.count(round => round.last() == seat) * count == rounds.size
+  }
+
+  expect game.leaders() == names(count)
+  expect game.pass(0) fails :game_over
+}
+
+test "a player who leaves stops scoring, loses their turns and can't win" {
+  var game = stacked(3, duel)
+  game.play(0, Move { slot: 3, bag: 0 })
+  game.pass(1)
+  game.pass(2)
+  game.pass(1)
+  game.pass(2)
+  game.leave(0)
+  expect game.rounds_scored == 2
+  expect scores(game) == [9, 0, 0]
+
+  while not game.is_over() { expect pass_turn(edit game) != 0 }
+  expect game.leaders() == ["bob", "cy"]
+}
+
+test "the last player left wins at once" {
+  var game = stacked(2, duel)
+  game.leave(each(0, 1))
+  expect game.is_over()
+  expect game.leaders().size == 1
+}
+
+test "no card is lost or made in a game of random moves" {
+  var rng = random.new(each(0..60)), deck = cards.full_deck()
+  rng.shuffle(edit deck)
+  count = rng.between(2, 4)
+  var game = Game(names(count), deck)
+  while game.mover() is some(seat) {
+    slot = rng.below(hand_size)
+    rivals = game.board.bags().filter(bag => owner(bag) != seat)
+    named = rng.sample(rivals, game.players[seat].hand[slot].blank_count())
+    match rng.below(30) {
+      0 => game.leave(rng.below(count))
+      1..=4 => game.pass(seat)
+      else => game.play(seat, Move { slot, bag: bags_of(seat)[rng.below(3)], named })
+    }
+
+    everywhere = game.deck
+      + game.players.flat_map(player => player.hand)
+      + game.board.labels.filter_map(label => label?.card)
+    expect everywhere.size == deck.size
+    for card in deck {
+      expect everywhere.count(other => other == card) == deck.count(other => other == card)
+    }
+
+    expect game.players.all(player => player.hand.size == hand_size)
+  }
+}
