@@ -53,14 +53,15 @@ pub fn Contents.list(self, bag: Bag, verdict: Verdict) -> List<Thing> {
 }
 
 pub fn Contents.worth(self, bag: Bag) -> Int {
-  @board.things().sum(thing => points(@verdict(thing, bag)))
+  @board.things().sum(thing => points(thing, @verdict(thing, bag)))
 }
 
 // What a thing is worth to a bag.
-pub table points(verdict: Verdict) -> Int {
-  :yes       => 1
-  :no        => 0
-  :unsettled => -1
+pub table points(thing: Thing, verdict: Verdict) -> Int {
+  :trinket(_, _) | :yes       => 1
+  :bag(_)        | :yes       => 2
+  _              | :no        => 0
+  _              | :unsettled => -1
 }
 
 pub fn Board.bags(self) -> List<Bag> { List.filled_by(@labels.size, bag => Bag(bag)) }

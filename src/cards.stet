@@ -74,12 +74,12 @@ pub fn full_deck() -> List<Card> {
 
 const other_cards: List<(Card, Size)> = [
   (:all_bags, 1),
-  (:empty_bags, 2),
+  (:empty_bags, 3),
   (:self_holders, 2),
   (:non_self_holders, 4),
-  (:non_holders_of, 3),
+  (:non_holders_of, 4),
   (:inside, 6),
-  (:outside, 5),
+  (:outside, 3),
   (:in_either, 3),
   (:in_first_only, 4),
   (:nested_inside, 3),

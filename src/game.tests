@@ -29,12 +29,12 @@ test "sure contents score at the end of each round, and unsettled ones cost" {
 
   // A has three trinkets and two bags. D has B, C, E and F, and is unsettled about itself.
   game.play(1, Move { slot: 1, bag: 3 })
-  expect scores(game) == [5, 3]
+  expect scores(game) == [7, 7]
 
   // A and E are unsettled about all fifteen things, and so D is about A and E too.
   game.play(1, Move { slot: 0, bag: 4, named: [0] })
   game.play(0, Move { slot: 0, bag: 0, named: [4] })
-  expect scores(game) == [5 - 15, 3 - 15 + 0]
+  expect scores(game) == [7 - 15, 7 - 15 + 3]
 }
 
 test "each foul is named" {
@@ -73,7 +73,7 @@ test "a player who leaves stops scoring, loses their turns and can't win" {
   game.pass(2)
   game.leave(0)
   expect game.rounds_scored == 2
-  expect scores(game) == [9, 0, 0]
+  expect scores(game) == [18, 0, 0]
 
   while not game.is_over() { expect pass_turn(edit game) != 0 }
   expect game.leaders() == ["bob", "cy"]
