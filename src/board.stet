@@ -53,6 +53,12 @@ pub fn Contents.list(self, bag: Bag, verdict: Verdict) -> List<Thing> {
 }
 
 pub fn Contents.worth(self, bag: Bag) -> Int {
+  // Each sure trinket scores 1, each sure bag scores 2, and each unsettled thing costs 1.
+  claim result
+    == @board.things().count(thing => thing is :trinket(_, _) and @verdict(thing, bag) == :yes)
+      + 2 * @board.things().count(thing => thing is :bag(_) and @verdict(thing, bag) == :yes)
+      - @board.things().count(thing => @verdict(thing, bag) == :unsettled)
+
   @board.things().sum(thing => points(thing, @verdict(thing, bag)))
 }
 

@@ -18,6 +18,8 @@ pub type Game {
   waiting: List<Seat>,  // who has yet to move in this round, in order
   deck: List<Card>,     // with its top card first
 }
+  claim min_players <= @players.size <= max_players
+  claim @board.labels.size == @players.size * bags_each
 
 // Put the card in `slot` on `bag`, with `named` in its blanks.
 pub data Move { slot: Slot, bag: Bag, named: List<Bag> = [] }
@@ -72,6 +74,29 @@ pub fn Game.preview(self, seat: Seat, move: Move) -> Board fails Foul {
 }
 
 pub fn Game.play(edit self, seat: Seat, move: Move) fails Foul {
+  claim succeeds == is_fair(old self, seat, move)
+  claim if fails { identical(self, old self) }
+
+  // The card that was in the hand goes on the bag, and no other label or hand changes.
+  claim if succeeds {
+    @board.labels[move.bag] is some(label)
+      and label.card == (old self).players[seat].hand[move.slot]
+      and label.named == move.named
+  }
+
+  claim every bag in 0..@board.labels.size {
+    if bag != move.bag { @board.labels[bag] == (old self).board.labels[bag] }
+  }
+
+  claim every other in 0..@players.size {
+    if other != seat { @players[other].hand == (old self).players[other].hand }
+  }
+
+  claim @players.size == (old @players).size
+  claim every at in 0..@players.size {
+    @players[at].score == (old self).players[at].score + @due(old @rounds_scored, at)
+  }
+
   @check_turn(seat)
   after = @preview(seat, move)
   if @board.labels[move.bag] is some(covered) { @deck.push(covered.card) }
@@ -82,6 +107,14 @@ pub fn Game.play(edit self, seat: Seat, move: Move) fails Foul {
 
 // Leaves the labels alone, and trades the whole hand for a new one.
 pub fn Game.pass(edit self, seat: Seat) fails Foul {
+  claim succeeds == ((old self).mover() == seat)
+  claim if fails { identical(self, old self) }
+  claim @board == old @board
+  claim @players.size == (old @players).size
+  claim every at in 0..@players.size {
+    @players[at].score == (old self).players[at].score + @due(old @rounds_scored, at)
+  }
+
   @check_turn(seat)
   for edit card in @players[seat].hand {
     @deck.push(card)
@@ -93,6 +126,12 @@ pub fn Game.pass(edit self, seat: Seat) fails Foul {
 
 // The player's bags keep their labels, since other labels may name them.
 pub fn Game.leave(edit self, seat: Seat) {
+  claim @board == old @board
+  claim @players.size == (old @players).size
+  claim every at in 0..@players.size {
+    @players[at].score == (old self).players[at].score + @due(old @rounds_scored, at)
+  }
+
   if @is_over() { return }
   @players[seat].has_left = true
   if @players.count(player => not player.has_left) < min_players {
@@ -112,6 +151,9 @@ pub fn Game.leaders(self) -> List<Text> {
 
 // What this player would score if the round ended now.
 pub fn income(contents: Contents, seat: Seat) -> Int {
+  claim result
+    == contents.worth(3 * seat) + contents.worth(3 * seat + 1) + contents.worth(3 * seat + 2)
+
   bags_of(seat).sum(bag => contents.worth(bag))
 }
 
@@ -138,4 +180,23 @@ fn Game.next_order(self) -> List<Seat> {
   List
     .filled_by(@players.size, at => Seat((@rounds_scored + at) % @players.size))
     .filter(seat => not @players[seat].has_left)
+}
+
+// It's the player's turn and their own bag, and each of the card's blanks names a rival's bag.
+spec fn is_fair(game: Game, seat: Seat, move: Move) -> Bool {
+  game.mover() == seat
+    and 3 * seat <= move.bag < 3 * seat + 3
+    and move.named.size == game.players[seat].hand[move.slot].blank_count()
+    and every named in move.named {
+      named < 3 * game.players.size and not (3 * seat <= named < 3 * seat + 3)
+    }
+}
+
+// What a player has earned since `rounds_scored` was `earlier`, a turn ago.
+fn Game.due(self, earlier: Size, seat: Seat) -> Int {
+  if @rounds_scored == earlier or @players[seat].has_left {
+    0
+  } else {
+    income(@board.work_out(), seat)
+  }
 }
