@@ -10,7 +10,7 @@ fn is_name(word: Str) -> Bool {
   1 <= word.size <= max_name_size and word.bytes.all(byte => byte is 'a'..='z' | '0'..='9' | '-')
 }
 
-pub type Command = join(name: Name, room: Name) | leave | quit
+pub type Command = join(name: Name, room: Name) | start | look | hand | leave | quit
 
 // Why a line did nothing, in words for the player who sent it.
 pub data Refused { reason: Text }
@@ -21,6 +21,9 @@ pub fn parse(line: Str) -> Command {
     ["join", name] => :join(parse_name(name), default_room)
     ["join", name, room] => :join(parse_name(name), parse_name(room))
     ["join", ..] => fail usage("join NAME [ROOM]")
+    ["start"] => :start
+    ["look"] => :look
+    ["hand"] => :hand
     ["leave"] => :leave
     ["quit"] => :quit
     else => fail Refused { reason: "That isn't a command." }

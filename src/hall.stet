@@ -1,10 +1,14 @@
 // The state that all connections share: who is in which room, and what each has yet to be sent.
 // A change runs on a draft, so one that's refused, or that panics, leaves the state as it was.
+import random
 import shared_state { SharedState, Table, Tx, Visitor }
 import tasks
+import ./cards
 import ./command { Command, Name, Refused }
+import ./game { Game, min_players }
+import ./things { Seat, max_players }
+import ./view
 
-const max_members = 4
 const max_outbox_size = 64 << 10  // A client that falls further behind than this is disconnected.
 const output_added = tasks.Notify.new()
 
@@ -14,8 +18,14 @@ pub shared port Shared = SharedState<Hall>
 pub data Outbox { text: Text = "", is_last: Bool = false }
 
 data Client { outbox: Outbox = Outbox {}, room: Name? = none }
-data Member { client: Int, name: Name }
-data Room { members: List<Member> = [] }
+
+// Someone who joined after a game ended has no seat until the next one.
+data Member { client: Int, name: Name, seat: Seat? = none }
+
+// A finished game stays until the next one starts, so that players can still ask about it.
+data Room { members: List<Member> = [], game: Game? = none }
+
+fn Room.is_playing(self) -> Bool { @game is some(game) and not game.is_over() }
 
 // A room exists only while it has a member, so the listener's limit on clients bounds both tables.
 pub type Hall {
@@ -46,6 +56,12 @@ pub fn Hall.disconnect(edit self, edit tx: Tx, client: Int) {
 pub fn Hall.run(edit self, edit tx: Tx, client: Int, command: Command) {
   match command {
     :join(name, room) => @join(edit tx, client, name, room)
+    :start => @start(edit tx, @room_of(client))
+    :look => {
+      game = @game_of(client)
+      @tell(edit tx, client, view.whole_board(game) + view.status(game))
+    }
+    :hand => @tell(edit tx, client, view.hand(@game_of(client), @seat_of(client)))
     :leave => {
       @leave(edit tx, client, @room_of(client))
       @tell(edit tx, client, "You left the room.\n")
@@ -61,13 +77,27 @@ fn Hall.room_of(self, client: Int) -> Name {
   @clients.at(client).room else fail Refused { reason: "Join a room first: join NAME [ROOM]" }
 }
 
+fn Hall.game_of(self, client: Int) -> Game {
+  @rooms.at(@room_of(client)).game else fail Refused { reason: "No game has started. Type: start" }
+}
+
+fn Hall.seat_of(self, client: Int) -> Seat {
+  member = @rooms.at(@room_of(client)).members.first_where(member => member.client == client)
+    else panic("a client is a member of its room")
+  member.seat else fail Refused { reason: "You haven't been dealt in. Type: start" }
+}
+
 fn Hall.join(edit self, edit tx: Tx, client: Int, name: Name, room_name: Name) {
   if @clients.at(client).room is some(current) {
     fail Refused { reason: "You're already in room {current}." }
   }
 
   edit room = @rooms.get_or_insert(room_name, Room {})
-  if room.members.size >= max_members {
+  if room.is_playing() {
+    fail Refused { reason: "Room {room_name} is in a game. Name another: join {name} ROOM" }
+  }
+
+  if room.members.size >= max_players {
     fail Refused { reason: "Room {room_name} is full. Name another: join {name} ROOM" }
   }
 
@@ -89,6 +119,43 @@ fn Hall.leave(edit self, edit tx: Tx, client: Int, room_name: Name) {
   leaver = room.members.remove(at)
   if room.members.is_empty() { return @rooms.remove(room_name) }
   @tell_room(edit tx, room_name, "{leaver.name} left.\n")
+}
+
+fn Hall.start(edit self, edit tx: Tx, room_name: Name) {
+  edit room = @rooms.at_to_edit(room_name)
+  if room.is_playing() { fail Refused { reason: "The game has already started." } }
+  if room.members.size < min_players { fail Refused { reason: "Wait for another player to join." } }
+
+  for seat, edit member in room.members { member.seat = seat }
+  game = Game(room.members.map(member => Text(member.name)), shuffled_deck())
+  room.game = game
+  @tell_room(edit tx, room_name, "The game begins.\n")
+  for member in copy @rooms.at(room_name).members {
+    if member.seat is some(seat) and seat != game.mover() {
+      @tell(edit tx, member.client, view.hand(game, seat))
+    }
+  }
+
+  @announce_turn(edit tx, room_name, game)
+}
+
+fn shuffled_deck() -> List<cards.Card> {
+  var deck = cards.full_deck(), rng = random.new(Random.below(Int.max_value()))
+  rng.shuffle(edit deck)
+  deck
+}
+
+// Tells everyone whose turn it is, and shows that player all that they need to choose a move.
+fn Hall.announce_turn(edit self, edit tx: Tx, room_name: Name, game: Game) {
+  for member in copy @rooms.at(room_name).members {
+    text = if game.mover() is some(seat) and member.seat == seat {
+      "\n{view.whole_board(game)}{view.hand(game, seat)}{view.status(game)}"
+    } else {
+      view.status(game)
+    }
+
+    @tell(edit tx, member.client, text)
+  }
 }
 
 // This is woken whenever the client's outbox grows.

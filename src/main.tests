@@ -86,3 +86,38 @@ test "a shutdown says goodbye, and doesn't wait for the players" with scenarios 
     expect since.exit_codes() == [0]
   })
 }
+
+// Returns the numbered lines of a hand.
+fn cards_in(text: Str) -> List<Text> {
+  text.lines().filter(line => line.get(3) == '.').map(line => copy line[5..])
+}
+
+test "a game needs two players, and each sees only their own hand" with scenarios {
+  with_server(() => {
+    gather(["ann"])
+    expect send("ann", "start\n") == "! Wait for another player to join.\n"
+    expect send("ann", "look\n") == "! No game has started. Type: start\n"
+
+    gather(["bob"])
+    to_bob = send("bob", "start\n")
+    to_ann = receive("ann")
+    expect to_ann.ends_with("Round 1 of 6: it's ann's turn.\n")
+    expect to_ann.contains("Your cards, for your bags A, B, C:")
+    expect to_bob.contains("Your cards, for your bags D, E, F:")
+    expect cards_in(to_ann).size == 5
+    expect cards_in(to_ann) == cards_in(send("ann", "hand\n"))
+    expect cards_in(to_bob) == cards_in(send("bob", "hand\n"))
+    expect cards_in(to_ann) != cards_in(to_bob)
+    expect send("ann", "look\n") == send("bob", "look\n")
+    expect send("cy", "join cy\n").contains("! Room main is in a game.")
+  })
+}
+
+test "players who start at once get one game" with scenarios {
+  with_server(() => {
+    gather(["p0", "p1", "p2"])
+    replies = simulate(only: [], () => tasks.map_index(3, i => send("p{i}", "start\n")))
+    expect replies.all(reply => reply.count("The game begins.") == 1)
+    expect replies.count(reply => reply.contains("! The game has already started.")) == 2
+  })
+}

@@ -1,0 +1,32 @@
+import ./game { Move }
+import ./helpers { stacked }
+
+test "the board shows each label, what it collects and what that's worth" {
+  var game = stacked(2, [:outside, :inside, :inside, :inside, :inside, :non_self_holders])
+  game.play(0, Move { slot: 0, bag: 1, named: [3] })
+  game.play(1, Move { slot: 0, bag: 3 })
+  expect whole_board(game) == """
+    ann: 7 points, +7 a round as things stand
+      A (red)   no label
+      B (green) "everything not in D" +7
+                  in: all the trinkets
+                  unsettled: B, D
+      C (blue)  no label
+    bob: 6 points, +6 a round as things stand
+      D (red)   "every bag that doesn't hold itself" +6
+                  in: A, C, E, F
+                  unsettled: B, D
+      E (green) no label
+      F (blue)  no label
+
+    """
+  expect status(game) == "Round 2 of 6: it's bob's turn.\n"
+}
+
+test "a long list is wrapped" {
+  expect listing("in", things.in_play(2)[1..]) == """
+                  in: red-coin, red-bell, green-key, green-coin, green-bell,
+                    blue-key, blue-coin, blue-bell, A, B
+
+    """
+}
