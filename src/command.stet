@@ -1,4 +1,6 @@
 // What a player can type. Case doesn't matter.
+import ./game { Move, Slot, hand_size }
+import ./things { Bag, Thing }
 
 const max_name_size = 16
 const default_room = "main"
@@ -10,20 +12,33 @@ fn is_name(word: Str) -> Bool {
   1 <= word.size <= max_name_size and word.bytes.all(byte => byte is 'a'..='z' | '0'..='9' | '-')
 }
 
-pub type Command = join(name: Name, room: Name) | start | look | hand | leave | quit
+pub type Command =
+  | join(name: Name, room: Name)
+  | start
+  | look
+  | hand
+  | play(Move)
+  | preview(Move)
+  | pass
+  | leave
+  | quit
 
 // Why a line did nothing, in words for the player who sent it.
 pub data Refused { reason: Text }
 
 pub fn parse(line: Str) -> Command {
   lower = line.lower_ascii()
-  match lower.words().list() {
+  words = lower.words().list()
+  match words {
     ["join", name] => :join(parse_name(name), default_room)
     ["join", name, room] => :join(parse_name(name), parse_name(room))
     ["join", ..] => fail usage("join NAME [ROOM]")
     ["start"] => :start
     ["look"] => :look
     ["hand"] => :hand
+    ["play", ..] => :play(parse_move(words))
+    ["try", ..] => :preview(parse_move(words))
+    ["pass"] => :pass
     ["leave"] => :leave
     ["quit"] => :quit
     else => fail Refused { reason: "That isn't a command." }
@@ -36,6 +51,30 @@ fn parse_name(word: Str) -> Name {
   Name.of(word)
     else fail Refused { reason: "A name is up to {max_name_size} letters, digits or hyphens." }
 }
+
+fn parse_move(words: [Str]) -> Move {
+  [_, number, bag, ..] =
+    words else fail usage("{words[0]} CARD YOUR-BAG [A RIVAL'S BAG FOR EACH _]")
+  Move { slot: parse_slot(number), bag: parse_bag(bag), named: words[3..].map(parse_bag) }
+}
+
+fn parse_slot(word: Str) -> Slot {
+  if word.to_int() is some(number) and 1 <= number <= hand_size { return number - 1 }
+  fail Refused { reason: "Choose a card by its number in your hand, from 1 to {hand_size}." }
+}
+
+fn parse_bag(word: Str) -> Bag {
+  some(:bag(bag)) = Thing.from_name(word)
+    else fail Refused { reason: "Name a bag by its letter, such as A." }
+  bag
+}
+
+expect parse("play 5 a D l") == :play(Move { slot: 4, bag: 0, named: [3, 11] })
+expect parse("try 1 C") == :preview(Move { slot: 0, bag: 2 })
+
+expect parse(
+  "play {each("", "1", "0 a", "6 a", "-9223372036854775808 a", "1 m", "1 a red-key")}"
+) fails Refused { .. }
 
 expect parse("  JOIN Ann ") == :join("ann", "main")
 expect parse("join ann attic") == :join("ann", "attic")

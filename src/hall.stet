@@ -5,7 +5,7 @@ import shared_state { SharedState, Table, Tx, Visitor }
 import tasks
 import ./cards
 import ./command { Command, Name, Refused }
-import ./game { Game, min_players }
+import ./game { Foul, Game, Move, min_players }
 import ./things { Seat, max_players }
 import ./view
 
@@ -62,6 +62,14 @@ pub fn Hall.run(edit self, edit tx: Tx, client: Int, command: Command) {
       @tell(edit tx, client, view.whole_board(game) + view.status(game))
     }
     :hand => @tell(edit tx, client, view.hand(@game_of(client), @seat_of(client)))
+    :play(move) => @play(edit tx, client, move)
+    :preview(move) => {
+      game = @game_of(client)
+      seat = @seat_of(client)
+      after = game.preview(seat, move) catch foul { fail refusal(game, foul) }
+      @tell(edit tx, client, view.preview(game, after, move.bag))
+    }
+    :pass => @pass(edit tx, client)
     :leave => {
       @leave(edit tx, client, @room_of(client))
       @tell(edit tx, client, "You left the room.\n")
@@ -119,6 +127,16 @@ fn Hall.leave(edit self, edit tx: Tx, client: Int, room_name: Name) {
   leaver = room.members.remove(at)
   if room.members.is_empty() { return @rooms.remove(room_name) }
   @tell_room(edit tx, room_name, "{leaver.name} left.\n")
+
+  if @rooms.at(room_name).game is some(before) and not before.is_over() {
+    var game = copy before
+    game.leave(leaver.seat else panic("nobody joins during a game"))
+    if game.mover() == before.mover() and game.rounds_scored == before.rounds_scored {
+      @rooms.at_to_edit(room_name).game = game
+    } else {
+      @end_turn(edit tx, room_name, game, "")
+    }
+  }
 }
 
 fn Hall.start(edit self, edit tx: Tx, room_name: Name) {
@@ -143,6 +161,35 @@ fn shuffled_deck() -> List<cards.Card> {
   var deck = cards.full_deck(), rng = random.new(Random.below(Int.max_value()))
   rng.shuffle(edit deck)
   deck
+}
+
+fn Hall.play(edit self, edit tx: Tx, client: Int, move: Move) {
+  var game = @game_of(client)
+  seat = @seat_of(client)
+  before = game.board
+  game.play(seat, move) catch foul { fail refusal(game, foul) }
+  @end_turn(edit tx, @room_of(client), game, view.new_label(before, game, move.bag))
+}
+
+fn Hall.pass(edit self, edit tx: Tx, client: Int) {
+  var game = @game_of(client)
+  seat = @seat_of(client)
+  game.pass(seat) catch foul { fail refusal(game, foul) }
+  @end_turn(
+    edit tx,
+    @room_of(client),
+    game,
+    "{game.players[seat].name} passes, and draws a new hand.\n",
+  )
+}
+
+fn refusal(game: Game, foul: Foul) -> Refused { Refused { reason: view.foul(game, foul) } }
+
+// Keeps the game as it is after a turn, and tells the room what happened.
+fn Hall.end_turn(edit self, edit tx: Tx, room_name: Name, game: Game, news: Str) {
+  before = replace(edit @rooms.at_to_edit(room_name).game, game) else panic("a turn is in a game")
+  @tell_room(edit tx, room_name, "{news}{view.scoring(before, game)}")
+  @announce_turn(edit tx, room_name, game)
 }
 
 // Tells everyone whose turn it is, and shows that player all that they need to choose a move.

@@ -121,3 +121,85 @@ test "players who start at once get one game" with scenarios {
     expect replies.count(reply => reply.contains("! The game has already started.")) == 2
   })
 }
+
+fn begin(names: [Str]) {
+  gather(names)
+  expect send(names[0], "start\n").starts_with("The game begins.")
+  for name in names { _ = receive(name) }
+}
+
+// Returns the arguments that put a player's first card on `bag`, with `rival` in any blanks.
+fn first_card(name: Str, bag: Str, rival: Str) -> Text {
+  "1 {bag}{" {rival}".repeat(cards_in(send(name, "hand\n"))[0].count("_"))}"
+}
+
+test "a label is played only in turn and on your own bag, and trying it changes nothing"
+    with scenarios {
+  with_server(() => {
+    begin(["ann", "bob"])
+    board = send("ann", "look\n")
+    move = first_card("bob", "D", "A")
+    expect send("bob", "play {move}\n") == "! It's ann's turn.\n"
+    expect send("bob", "pass\n") == "! It's ann's turn.\n"
+    expect send("bob", "try {move}\n").starts_with("If you played that:")
+    expect send("ann", "play 1 D\n") == "! D isn't your bag.\n"
+    expect send("ann", "play 1 A D D D\n").ends_with("name a rival's for each.\n")
+    expect send("ann", "look\n") == board
+
+    phrase = cards_in(send("ann", "hand\n"))[0].replace("_", "E")
+    news = "ann labels B \"{phrase}\".\n"
+    to_ann = send("ann", "play {first_card("ann", "B", "E")}\n")
+    to_bob = receive("bob")
+    expect to_ann.starts_with(news) and to_bob.starts_with(news)
+    expect cards_in(to_ann) == []
+    expect cards_in(to_bob) == cards_in(send("bob", "hand\n"))
+  })
+}
+
+test "a game is played to its end, and then another can start" with scenarios {
+  with_server(() => {
+    begin(["ann", "bob"])
+    for round in 1..=6 {
+      for name in if round % 2 == 1 { ["ann", "bob"] } else { ["bob", "ann"] } {
+        expect send(name, "look\n").ends_with("Round {round} of 6: it's {name}'s turn.\n")
+        expect send(name, "pass\n").starts_with("{name} passes")
+      }
+    }
+
+    expect receive("bob").ends_with("ann and bob share the win! Type start to play again.\n")
+    expect send("bob", "pass\n") == "! The game is over. Type start to play again.\n"
+    gather(["cy"])
+    expect send("cy", "hand\n") == "! You haven't been dealt in. Type: start\n"
+    expect send("cy", "start\n").contains("Your cards, for your bags G, H, I:")
+  })
+}
+
+test "the game goes on without those who drop out, until one player is left" with scenarios {
+  with_server(() => {
+    begin(["ann", "bob", "cy", "di"])
+    close("cy")
+    expect receive("di") == "cy left.\n"
+    close("ann")
+    expect receive("di") == "ann left.\nRound 1 of 8: it's bob's turn.\n"
+    expect send("bob", "pass\n").ends_with("it's di's turn.\n")
+    _ = send("bob", "leave\n")
+    expect receive("di").ends_with("The game is over: di wins! Type start to play again.\n")
+  })
+}
+
+test "players who all move at once are taken in turn" with scenarios {
+  with_server(() => {
+    begin(["p0", "p1", "p2"])
+    moves = [first_card("p0", "A", "D"), first_card("p1", "D", "A"), first_card("p2", "G", "A")]
+    replies = simulate(only: [], () => tasks.map_index(3, i => send("p{i}", "play {moves[i]}\n")))
+
+    // Everyone hears the same story, in which a player either labeled a bag or was refused.
+    story = replies[0].lines().filter(line => line.contains(" labels ")).map(line => copy line)
+    expect story.size >= 1
+    for i, reply in replies {
+      expect reply.lines().filter(line => line.contains(" labels ")).map(line => copy line) == story
+      if i < story.size { expect story[i].starts_with("p{i} labels") }
+      expect reply.contains("! It's") == (i >= story.size)
+    }
+  })
+}

@@ -44,6 +44,10 @@ pub fn Thing.name(self) -> Text {
   }
 }
 
+pub fn Thing.from_name(name: Str) -> Thing? {
+  in_play(max_bags).first_where(thing => thing.name().equals_no_case_ascii(name))
+}
+
 pub fn Thing.index(self) -> Size {
   match self {
     :trinket(color, shape) => Int(color) * Shape.all.size + Int(shape)
@@ -64,6 +68,7 @@ expect in_play(2).map(thing => thing.name()).join(" ")
 expect bags_of(1).map(bag => "{letter(bag)} {Thing.bag(bag).color().name}")
   == ["D red", "E green", "F blue"]
 
-test "a thing is found again by its index" (thing: Thing) {
+test "a thing is found again by its index, and by its name" (thing: Thing) {
+  expect Thing.from_name(thing.name().lower_ascii()) == thing
   expect Thing.from_index(thing.index()) == thing
 }

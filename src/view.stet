@@ -1,8 +1,8 @@
 // What players are shown of a game. Only `hand` shows anything that's private.
 import unicode/wrapping
-import ./board { Contents }
-import ./game { Game, income }
-import ./things { Bag, Seat, Thing, bags_of, letter }
+import ./board { Board, Contents }
+import ./game { Foul, Game, income }
+import ./things { Bag, Seat, Thing, bags_of, letter, owner }
 
 const screen_width = 78
 
@@ -45,6 +45,72 @@ pub fn hand(game: Game, seat: Seat) -> Text {
   var text = "Your cards, for your bags {bags_of(seat).map(letter).join(", ")}:\n"
   for slot, card in game.players[seat].hand { text.add("  {slot + 1}. {card.phrase()}\n") }
   text
+}
+
+// Announces a bag's new label, and what that did to every bag's worth.
+pub fn new_label(before: Board, game: Game, labeled: Bag) -> Text {
+  label = game.board.labels[labeled] else panic("the bag was just labeled")
+  var text = "{game.players[owner(labeled)].name} labels {letter(labeled)} \"{label.phrase()}\".\n"
+  was = before.work_out()
+  now = game.board.work_out()
+  for bag in changed_bags(was, now, labeled) {
+    unsettled = now.list(bag, :unsettled).size
+    tangle = if unsettled == 0 { "" } else { ", with {unsettled} unsettled" }
+    text.add(
+      "  {game.players[owner(bag)].name}'s {letter(bag)} {shift(was.worth(bag), now.worth(bag))}{tangle}.\n"
+    )
+  }
+
+  text
+}
+
+// Shows what a move would do, without making it.
+pub fn preview(game: Game, after: Board, labeled: Bag) -> Text {
+  was = game.board.work_out()
+  now = after.work_out()
+  var text = "If you played that:\n"
+  for bag in changed_bags(was, now, labeled) { text.add(one_bag(now, bag)) }
+  for seat, player in game.players {
+    if not player.has_left {
+      text.add("{player.name}'s total a round {shift(income(was, seat), income(now, seat))}.\n")
+    }
+  }
+
+  text
+}
+
+fn changed_bags(was: Contents, now: Contents, labeled: Bag) -> List<Bag> {
+  now.board.bags().filter(bag => {
+    bag == labeled
+      or now.board.things().any(thing => was.verdict(thing, bag) != now.verdict(thing, bag))
+  })
+}
+
+fn shift(was: Int, now: Int) -> Text {
+  if was == now { "stays at {signed(now)}" } else { "goes from {signed(was)} to {signed(now)}" }
+}
+
+// Reports the round that was scored between two states of a game, if there was one.
+pub fn scoring(before: Game, after: Game) -> Text {
+  if after.rounds_scored == before.rounds_scored { return "" }
+  var text = "Round {after.rounds_scored} is scored.\n"
+  for seat, player in after.players {
+    if player.has_left { continue }
+    gain = player.score - before.players[seat].score
+    text.add("  {player.name} scores {signed(gain)}, and has {player.score.with_noun("point")}.\n")
+  }
+
+  text
+}
+
+pub fn foul(game: Game, reason: Foul) -> Text {
+  match reason {
+    :game_over => "The game is over. Type start to play again."
+    :out_of_turn(seat) => "It's {game.players[seat].name}'s turn."
+    :not_your_bag(bag) => "{letter(bag)} isn't your bag."
+    :not_a_rivals_bag(bag) => "A blank needs a rival's bag, and {letter(bag)} isn't one."
+    :wrong_blanks(card) => "\"{card.phrase()}\" has {card.blank_count().with_noun("blank")}. After your own bag, name a rival's for each."
+  }
 }
 
 // Says whose turn it is, or who won.

@@ -30,3 +30,31 @@ test "a long list is wrapped" {
 
     """
 }
+
+test "a label that tangles a rival is previewed, announced and scored" {
+  var game = stacked(2, [:outside, :inside, :inside, :inside, :inside, :inside])
+  game.play(0, Move { slot: 0, bag: 0, named: [3] })
+  move = Move { slot: 0, bag: 3, named: [0] }
+  expect preview(game, game.preview(1, move), 3) == """
+    If you played that:
+      A (red)   "everything not in D" -15
+                  unsettled: all the trinkets, A, B, C, D, E, F
+      D (red)   "everything in A" -15
+                  unsettled: all the trinkets, A, B, C, D, E, F
+    ann's total a round goes from +21 to -15.
+    bob's total a round goes from +0 to -15.
+
+    """
+
+  before = copy game
+  game.play(1, move)
+  expect new_label(before.board, game, 3) + scoring(before, game) == """
+    bob labels D "everything in A".
+      ann's A goes from +21 to -15, with 15 unsettled.
+      bob's D goes from +0 to -15, with 15 unsettled.
+    Round 1 is scored.
+      ann scores -15, and has -15 points.
+      bob scores -15, and has -15 points.
+
+    """
+}
