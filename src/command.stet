@@ -1,4 +1,5 @@
 // What a player can type. Case doesn't matter.
+import ./board { Question }
 import ./game { Move, Slot, hand_size }
 import ./things { Bag, Thing }
 
@@ -20,6 +21,7 @@ pub type Command =
   | play(Move)
   | preview(Move)
   | pass
+  | why(Question)
   | leave
   | quit
 
@@ -39,6 +41,9 @@ pub fn parse(line: Str) -> Command {
     ["play", ..] => :play(parse_move(words))
     ["try", ..] => :preview(parse_move(words))
     ["pass"] => :pass
+    ["why", thing, bag] | ["why", thing, "in", bag] =>
+      :why(Question { thing: parse_thing(thing), bag: parse_bag(bag) })
+    ["why", ..] => fail usage("why THING in BAG")
     ["leave"] => :leave
     ["quit"] => :quit
     else => fail Refused { reason: "That isn't a command." }
@@ -63,6 +68,11 @@ fn parse_slot(word: Str) -> Slot {
   fail Refused { reason: "Choose a card by its number in your hand, from 1 to {hand_size}." }
 }
 
+fn parse_thing(word: Str) -> Thing {
+  Thing.from_name(word)
+    else fail Refused { reason: "Name a trinket, such as red-key, or a bag, such as A." }
+}
+
 fn parse_bag(word: Str) -> Bag {
   some(:bag(bag)) = Thing.from_name(word)
     else fail Refused { reason: "Name a bag by its letter, such as A." }
@@ -70,6 +80,8 @@ fn parse_bag(word: Str) -> Bag {
 }
 
 expect parse("play 5 a D l") == :play(Move { slot: 4, bag: 0, named: [3, 11] })
+expect parse("why blue-bell in b") == :why(Question { thing: :trinket(:blue, :bell), bag: 1 })
+expect parse("why C b") == :why(Question { thing: :bag(2), bag: 1 })
 expect parse("try 1 C") == :preview(Move { slot: 0, bag: 2 })
 
 expect parse(

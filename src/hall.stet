@@ -6,6 +6,7 @@ import tasks
 import ./cards
 import ./command { Command, Name, Refused }
 import ./game { Foul, Game, Move, min_players }
+import ./reasoning
 import ./things { Seat, max_players }
 import ./view
 
@@ -70,6 +71,16 @@ pub fn Hall.run(edit self, edit tx: Tx, client: Int, command: Command) {
       @tell(edit tx, client, view.preview(game, after, move.bag))
     }
     :pass => @pass(edit tx, client)
+    :why(question) => {
+      board = @game_of(client).board
+      for thing in [question.thing, :bag(question.bag)] {
+        if not board.has(thing) {
+          fail Refused { reason: "This game has no bag {thing.name()}." }
+        }
+      }
+
+      @tell(edit tx, client, reasoning.explain(board.work_out(), question))
+    }
     :leave => {
       @leave(edit tx, client, @room_of(client))
       @tell(edit tx, client, "You left the room.\n")

@@ -26,11 +26,7 @@ pub spec fn is_proven(rule: Rule, findings: [Finding], step: Int) -> Bool {
 // Every way is closed by an earlier answer, or needs a yes that falls in the same step.
 pub spec fn is_refuted(rule: Rule, findings: [Finding], step: Int) -> Bool {
   every way in rule.ways {
-    any condition in way.conditions {
-      is_false(condition, findings)
-        and (step_of(condition, findings) < step
-          or (condition.wants_yes and step_of(condition, findings) == step))
-    }
+    any condition in way.conditions { closes(condition, findings, step) }
   }
 }
 
@@ -51,6 +47,36 @@ pub spec fn follows(rule: Rule, findings: [Finding]) -> Bool {
   any way in rule.ways {
     every condition in way.conditions { holds(condition, findings) }
   }
+}
+
+// For a yes, these are all that one way needs, each met in an earlier step. For a no, they're what
+// closes each way. For an unsettled question, it's an unsettled condition of a way that's open.
+pub spec fn are_grounds(
+  rule: Rule,
+  findings: [Finding],
+  finding: Finding,
+  given: [Condition],
+) -> Bool {
+  match finding.verdict {
+    :yes => (any way in rule.ways { way.conditions == given }) and every condition in given {
+      holds(condition, findings) and step_of(condition, findings) < finding.step
+    }
+    :no => given.size == rule.ways.size and every at in 0..given.size {
+      rule.ways[at].conditions.has(given[at]) and closes(given[at], findings, finding.step)
+    }
+    :unsettled => given.size == 1
+      and finding_of(given[0], findings).verdict == :unsettled
+      and any way in rule.ways {
+        way.conditions.has(given[0])
+          and every condition in way.conditions { not is_false(condition, findings) }
+      }
+  }
+}
+
+pub spec fn closes(condition: Condition, findings: [Finding], step: Int) -> Bool {
+  is_false(condition, findings)
+    and (step_of(condition, findings) < step
+      or (condition.wants_yes and step_of(condition, findings) == step))
 }
 
 pub spec fn holds(condition: Condition, findings: [Finding]) -> Bool {

@@ -161,3 +161,52 @@ fn reopen(rules: [Rule], known: [Finding], supposed: [Finding], pass: Int) -> Li
 
   next
 }
+
+// Returns the conditions that account for a question's verdict.
+pub fn grounds(rules: [Rule], findings: [Finding], question: Size) -> List<Condition> {
+  claim are_grounds(rules[question], findings, findings[question], result)
+
+  ways = rules[question].ways
+  Finding { verdict, step } = findings[question]
+  match verdict {
+    :yes => {
+      way = ways.first_where(
+        way => way.conditions.all(
+          condition => condition.is_met(findings) and condition.is_earlier(findings, step)
+        )
+      ) else panic("a yes is proven")
+      way.conditions
+    }
+    :no => ways.map(way => way.obstacle(findings, step))
+    :unsettled => {
+      way = ways.first_where(way => way.is_open(findings, step))
+        else panic("an unsettled question is possible")
+      doubt = way.conditions.first_where(condition => not condition.is_met(findings))
+        else panic("an unsettled question doesn't follow")
+      [doubt]
+    }
+  }
+}
+
+pub fn Condition.is_earlier(self, findings: [Finding], step: Int) -> Bool {
+  findings[@question].step < step
+}
+
+// An earlier answer is a plainer reason than a circle, so it's preferred.
+fn Way.obstacle(self, findings: [Finding], step: Int) -> Condition {
+  broken = @conditions.filter(condition => condition.is_broken(findings))
+  broken.first_where(condition => condition.is_earlier(findings, step))
+    else broken.first_where(
+      condition => condition.wants_yes and findings[condition.question].step == step
+    )
+    else panic("a no is refuted")
+}
+
+// Following such ways always leads to a circle that has a "not" in it.
+fn Way.is_open(self, findings: [Finding], step: Int) -> Bool {
+  @conditions.all(condition => {
+    condition.is_met(findings)
+      or (not condition.is_broken(findings)
+        and (not condition.wants_yes or condition.is_earlier(findings, step)))
+  })
+}

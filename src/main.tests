@@ -203,3 +203,18 @@ test "players who all move at once are taken in turn" with scenarios {
     }
   })
 }
+
+test "any player can ask for the reasoning, at any time" with scenarios {
+  with_server(() => {
+    begin(["ann", "bob"])
+    expect send("bob", "why red-key in A\n")
+      == "Is red-key in A? No.\n  A has no label, so it holds nothing.\n"
+    expect send("bob", "why G in A\nwhy A in L\n")
+      == "! This game has no bag G.\n! This game has no bag L.\n"
+    expect receive("ann") == ""
+
+    close("ann")
+    _ = receive("bob")
+    expect send("bob", "why A D\n").starts_with("Is A in D? No.")
+  })
+}

@@ -1,0 +1,118 @@
+// Puts into words why a thing is in a bag, is out of it, or is unsettled.
+import ./board { Contents, Question }
+import ./logic { Condition, Verdict }
+import ./things { Bag, Thing, letter }
+import ./view { paragraph }
+
+// A player can ask about any line, so a longer argument is read in parts.
+const max_lines = 20
+
+// A verdict of one bag, and its grounds. Plain facts have no grounds, and share a line.
+data Line { bag: Bag, items: List<Thing>, verdict: Verdict, step: Int, grounds: List<Condition> }
+
+pub fn explain(contents: Contents, question: Question) -> Text {
+  lines = argument(contents, question)
+  var text = "Is {question.thing.name()} in {letter(question.bag)}? {answer(lines[0].verdict)}\n"
+  for line in lines.first_items(max_lines) { text.add(paragraph(sentence(contents, line), 2)) }
+  if lines.get(max_lines) is some(next) {
+    text.add("  There's more. To go on, type: why {next.items[0].name()} in {letter(next.bag)}\n")
+  }
+
+  if lines[0].verdict == :unsettled {
+    text.add("That leads to a circle with a \"not\" in it, which no plain fact settles.\n")
+  } else if lines.any(line => not assumptions(contents, line).is_empty()) {
+    text.add("Nothing gets into a bag by assuming itself.\n")
+  }
+
+  text
+}
+
+table answer(verdict: Verdict) -> Str {
+  :yes       => "Yes."
+  :no        => "No."
+  :unsettled => "That can't be settled."
+}
+
+// Returns the line for a question, and then those for all that it rests on, each only once.
+fn argument(contents: Contents, asked: Question) -> List<Line> {
+  var lines = List<Line>(), queue: List<Size> = [asked.index()], done = 0
+  while queue.get(done) is some(index) {
+    done += 1
+    Question { thing, bag } = Question.from_index(index)
+    logic.Finding { verdict, step } = contents.findings[index]
+    grounds = logic.grounds(contents.rules, contents.findings, index)
+    for ground in grounds { queue.push_unique(ground.question) }
+
+    alike = lines.find_where(
+      line => line.bag == bag and line.verdict == verdict and line.grounds.is_empty()
+    )
+    if grounds.is_empty() and alike is some(at) {
+      lines[at].items.push(thing)
+    } else {
+      lines.push(Line { bag, items: [thing], verdict, step, grounds })
+    }
+  }
+
+  lines
+}
+
+fn sentence(contents: Contents, line: Line) -> Text {
+  bag = letter(line.bag)
+  label = contents.board.labels[line.bag] else return "{bag} has no label, so it holds nothing."
+  takes = "{bag} takes \"{label.phrase()}\""
+  items = listed(line.items.map(item => item.name()), "and")
+  match line.verdict {
+    :yes if line.grounds.is_empty() => "{takes}, which plainly includes {items}."
+    :no if line.grounds.is_empty() => "{takes}, which plainly leaves out {items}."
+    :yes => "{takes}, and {facts(contents, line.grounds)}, so {items} is in {bag}."
+    :no => {
+      known = line.grounds.filter(ground => ground.is_earlier(contents.findings, line.step))
+      assumed = assumptions(contents, line)
+      var obstacles = List<Text>()
+      if not known.is_empty() { obstacles.push(facts(contents, known)) }
+      if not assumed.is_empty() {
+        obstacles.push("nothing shows first that {listed(assumed.map(wish), "or")}")
+      }
+
+      "{takes}, but {obstacles.join(", and ")}, so {items} is not in {bag}."
+    }
+    :unsettled =>
+      "{takes}, so {items} is in {bag} if {wish(line.grounds[0])}, and that's unsettled."
+  }
+}
+
+// Returns the grounds that were only ruled out along with the line itself.
+fn assumptions(contents: Contents, line: Line) -> List<Condition> {
+  if line.verdict != :no { return [] }
+  line.grounds.filter(ground => not ground.is_earlier(contents.findings, line.step))
+}
+
+// Says what a condition asks for.
+fn wish(condition: Condition) -> Text {
+  Question { thing, bag } = Question.from_index(condition.question)
+  "{thing.name()} is {if condition.wants_yes { "in" } else { "not in" }} {letter(bag)}"
+}
+
+// Says what was found about settled conditions, with one clause for each bag and verdict.
+fn facts(contents: Contents, conditions: [Condition]) -> Text {
+  var groups = Map<(Bag, Bool), List<Text>>()
+  for condition in conditions {
+    Question { thing, bag } = Question.from_index(condition.question)
+    groups.get_or_insert((bag, contents.verdict(thing, bag) == :yes), []).push_unique(thing.name())
+  }
+
+  clauses = groups.map(((bag, holds), names) => {
+    if holds {
+      "{letter(bag)} holds {listed(names, "and")}"
+    } else {
+      "{letter(bag)} doesn't hold {listed(names, "or")}"
+    }
+  })
+
+  clauses.join(", and ")
+}
+
+fn listed(items: [Text], conjunction: Str) -> Text {
+  last = items.size - 1
+  if last == 0 { items[0] } else { "{items[..last].join(", ")} {conjunction} {items[last]}" }
+}

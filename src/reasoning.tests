@@ -1,0 +1,65 @@
+import ./board { Board }
+import ./helpers { busy_board, labeled }
+
+// Returns the explanation without its line breaks.
+fn why(board: Board, thing: Str, bag: Bag) -> Text {
+  question = Question { thing: Thing.from_name(thing) else panic("it's a thing"), bag }
+  explain(board.work_out(), question).words().list().join(" ")
+}
+
+test "a yes and a no are traced back to plain facts" {
+  board = labeled([("A", :colored(:red), ""), ("D", :in_first_only, "AB"), ("E", :outside, "A")])
+  expect why(board, "red-key", 3)
+    == "Is red-key in D? Yes. "
+      + `D takes "everything in A but not in B", and A holds red-key, and B doesn't hold red-key, `
+      + `so red-key is in D. A takes "everything red", which plainly includes red-key. `
+      + "B has no label, so it holds nothing."
+  expect why(board, "D", 4)
+    == "Is D in E? No. "
+      + `E takes "everything not in A", but A holds D, so D is not in E. `
+      + `A takes "everything red", which plainly includes D.`
+}
+
+test "plain facts about one bag share a line" {
+  board = labeled([("A", :all_bags, ""), ("D", :shaped(:key), "")])
+  expect why(board, "A", 3).ends_with(
+    "but A doesn't hold red-key, green-key or blue-key, so A is not in D. "
+      + `A takes "every bag", which plainly leaves out red-key, green-key and blue-key.`
+  )
+}
+
+test "a circle of assumptions is called one" {
+  board = labeled([("A", :in_either, "DE"), ("D", :inside, "A")])
+  expect why(board, "B", 0)
+    == "Is B in A? No. "
+      + `A takes "everything in D or in E", but E doesn't hold B, `
+      + "and nothing shows first that B is in D, so B is not in A. "
+      + `D takes "everything in A", but nothing shows first that B is in A, so B is not in D. `
+      + "E has no label, so it holds nothing. Nothing gets into a bag by assuming itself."
+}
+
+test "the paradox is spelled out" {
+  expect why(labeled([("A", :non_self_holders, "")]), "A", 0)
+    == "Is A in A? That can't be settled. "
+      + `A takes "every bag that doesn't hold itself", so A is in A if A is not in A, and that's unsettled. `
+      + `That leads to a circle with a "not" in it, which no plain fact settles.`
+}
+
+test "every question on a busy board gets a short answer, whose last line is true" {
+  contents = busy_board(each(0..40)).work_out()
+  for bag in contents.board.bags() {
+    for thing in contents.board.things() {
+      text = explain(contents, Question { thing, bag })
+      expect text.lines()[0].ends_with(answer(contents.verdict(thing, bag)))
+      expect text.size < 8000
+
+      lines = argument(contents, Question { thing, bag })
+      if lines[0].verdict == :unsettled {
+        back_to = Question.from_index(lines[lines.size - 1].grounds[0].question)
+        start = lines.find_where(line => line.bag == back_to.bag and line.items == [back_to.thing])
+          else panic("the chain doesn't close")
+        expect lines[start..].any(line => not line.grounds[0].wants_yes)
+      }
+    }
+  }
+}
