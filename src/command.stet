@@ -21,6 +21,7 @@ pub type Command =
   | play(Move)
   | preview(Move)
   | pass
+  | skip
   | why(Question)
   | leave
   | quit
@@ -41,6 +42,7 @@ pub fn parse(line: Str) -> Command {
     ["play", ..] => :play(parse_move(words))
     ["try", ..] => :preview(parse_move(words))
     ["pass"] => :pass
+    ["skip"] => :skip
     ["why", thing, bag] | ["why", thing, "in", bag] =>
       :why(Question { thing: parse_thing(thing), bag: parse_bag(bag) })
     ["why", ..] => fail usage("why THING in BAG")

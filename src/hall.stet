@@ -10,6 +10,7 @@ import ./reasoning
 import ./things { Seat, max_players }
 import ./view
 
+const thinking_minutes = 3        // After this long, the others may skip a player's turn.
 const max_outbox_size = 64 << 10  // A client that falls further behind than this is disconnected.
 const output_added = tasks.Notify.new()
 
@@ -24,7 +25,7 @@ data Client { outbox: Outbox = Outbox {}, room: Name? = none }
 data Member { client: Int, name: Name, seat: Seat? = none }
 
 // A finished game stays until the next one starts, so that players can still ask about it.
-data Room { members: List<Member> = [], game: Game? = none }
+data Room { members: List<Member> = [], game: Game? = none, turn_began: MonotonicTime }
 
 fn Room.is_playing(self) -> Bool { @game is some(game) and not game.is_over() }
 
@@ -71,6 +72,7 @@ pub fn Hall.run(edit self, edit tx: Tx, client: Int, command: Command) {
       @tell(edit tx, client, view.preview(game, after, move.bag))
     }
     :pass => @pass(edit tx, client)
+    :skip => @skip(edit tx, client)
     :why(question) => {
       board = @game_of(client).board
       for thing in [question.thing, :bag(question.bag)] {
@@ -111,7 +113,7 @@ fn Hall.join(edit self, edit tx: Tx, client: Int, name: Name, room_name: Name) {
     fail Refused { reason: "You're already in room {current}." }
   }
 
-  edit room = @rooms.get_or_insert(room_name, Room {})
+  edit room = @rooms.get_or_insert(room_name, Room { turn_began: Clock.monotonic() })
   if room.is_playing() {
     fail Refused { reason: "Room {room_name} is in a game. Name another: join {name} ROOM" }
   }
@@ -165,7 +167,7 @@ fn Hall.start(edit self, edit tx: Tx, room_name: Name) {
     }
   }
 
-  @announce_turn(edit tx, room_name, game)
+  @begin_turn(edit tx, room_name, game)
 }
 
 fn shuffled_deck() -> List<cards.Card> {
@@ -194,17 +196,31 @@ fn Hall.pass(edit self, edit tx: Tx, client: Int) {
   )
 }
 
+fn Hall.skip(edit self, edit tx: Tx, client: Int) {
+  var game = @game_of(client)
+  room_name = @room_of(client)
+  mover = game.mover() else fail refusal(game, :game_over)
+  name = game.players[mover].name
+  if Clock.monotonic() - @rooms.at(room_name).turn_began < 1m * thinking_minutes {
+    fail Refused { reason: "{name} gets {thinking_minutes} minutes to think." }
+  }
+
+  game.pass(mover) catch _ { panic("the mover can always pass") }
+  @end_turn(edit tx, room_name, game, "{name} is skipped, and draws a new hand.\n")
+}
+
 fn refusal(game: Game, foul: Foul) -> Refused { Refused { reason: view.foul(game, foul) } }
 
 // Keeps the game as it is after a turn, and tells the room what happened.
 fn Hall.end_turn(edit self, edit tx: Tx, room_name: Name, game: Game, news: Str) {
   before = replace(edit @rooms.at_to_edit(room_name).game, game) else panic("a turn is in a game")
   @tell_room(edit tx, room_name, "{news}{view.scoring(before, game)}")
-  @announce_turn(edit tx, room_name, game)
+  @begin_turn(edit tx, room_name, game)
 }
 
 // Tells everyone whose turn it is, and shows that player all that they need to choose a move.
-fn Hall.announce_turn(edit self, edit tx: Tx, room_name: Name, game: Game) {
+fn Hall.begin_turn(edit self, edit tx: Tx, room_name: Name, game: Game) {
+  @rooms.at_to_edit(room_name).turn_began = Clock.monotonic()
   for member in copy @rooms.at(room_name).members {
     text = if game.mover() is some(seat) and member.seat == seat {
       "\n{view.whole_board(game)}{view.hand(game, seat)}{view.status(game)}"

@@ -218,3 +218,15 @@ test "any player can ask for the reasoning, at any time" with scenarios {
     expect send("bob", "why A D\n").starts_with("Is A in D? No.")
   })
 }
+
+test "a silent player can be skipped after three minutes, but only once" with scenarios {
+  with_server(() => {
+    begin(["p0", "p1", "p2"])
+    wait(170s)
+    expect send("p1", "skip\n") == "! p0 gets 3 minutes to think.\n"
+    wait(10s)
+    replies = simulate(only: [], () => tasks.map_index(2, i => send("p{i + 1}", "skip\n")))
+    expect replies.all(reply => reply.count("is skipped") == 1)
+    expect replies.count(reply => reply.contains("! p1 gets 3 minutes to think.")) == 1
+  })
+}
