@@ -157,6 +157,12 @@ fn Hall.start(edit self, edit tx: Tx, room_name: Name) {
   if room.is_playing() { fail Refused { reason: "The game has already started." } }
   if room.members.size < min_players { fail Refused { reason: "Wait for another player to join." } }
 
+  // With three or four players the early seats win more often, so a rematch moves everyone along.
+  if room.game is not none {
+    first = room.members.remove(0)
+    room.members.push(first)
+  }
+
   for seat, edit member in room.members { member.seat = seat }
   game = Game(room.members.map(member => Text(member.name)), shuffled_deck())
   room.game = game

@@ -170,7 +170,8 @@ test "a game is played to its end, and then another can start" with scenarios {
     expect send("bob", "pass\n") == "! The game is over. Type start to play again.\n"
     gather(["cy"])
     expect send("cy", "hand\n") == "! You haven't been dealt in. Type: start\n"
-    expect send("cy", "start\n").contains("Your cards, for your bags G, H, I:")
+    expect send("cy", "start\n").contains("Your cards, for your bags D, E, F:")
+    expect receive("ann").ends_with("Round 1 of 6: it's bob's turn.\n")
   })
 }
 

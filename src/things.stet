@@ -9,7 +9,7 @@ pub const max_things = trinket_count + max_bags
 pub type Color = red | green | blue
 pub type Shape = key | coin | bell
 
-// A player's place in the order of joining.
+// A player's place in the first round's order of play.
 pub type Seat = Int where 0 <= it < max_players
 
 // Seat 0 has bags A to C, seat 1 has D to F, and so on.
