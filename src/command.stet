@@ -24,6 +24,8 @@ pub type Command =
   | skip
   | why(Question)
   | leave
+  | rules
+  | help
   | quit
 
 // Why a line did nothing, in words for the player who sent it.
@@ -47,8 +49,10 @@ pub fn parse(line: Str) -> Command {
       :why(Question { thing: parse_thing(thing), bag: parse_bag(bag) })
     ["why", ..] => fail usage("why THING in BAG")
     ["leave"] => :leave
+    ["rules"] => :rules
+    ["help"] => :help
     ["quit"] => :quit
-    else => fail Refused { reason: "That isn't a command." }
+    else => fail Refused { reason: "That isn't a command. For a list, type: help" }
   }
 }
 

@@ -6,6 +6,7 @@ import tasks
 import ./cards
 import ./command { Command, Name, Refused }
 import ./game { Foul, Game, Move, min_players }
+import ./help
 import ./reasoning
 import ./things { Seat, max_players }
 import ./view
@@ -87,6 +88,8 @@ pub fn Hall.run(edit self, edit tx: Tx, client: Int, command: Command) {
       @leave(edit tx, client, @room_of(client))
       @tell(edit tx, client, "You left the room.\n")
     }
+    :rules => @tell(edit tx, client, help.rules)
+    :help => @tell(edit tx, client, help.commands)
     :quit => {
       @tell(edit tx, client, "Goodbye.\n")
       @clients.at_to_edit(client).outbox.is_last = true

@@ -26,7 +26,7 @@ test "players in a room hear who comes and goes, and other rooms don't" with sce
   with_server(() => {
     gather(["ann"])
     gather(["cy"], "attic")
-    expect receive("bob").starts_with("Welcome to The Bag of All Bags.")
+    expect receive("bob").starts_with("Welcome to The Bag of All Bags,")
     expect send("bob", "JOIN Bob\r\n") == "bob joined room main. Here now: ann, bob.\n"
     expect send("bob", "leave\n") == "You left the room.\n"
     expect receive("ann") == "bob joined room main. Here now: ann, bob.\nbob left.\n"
@@ -229,5 +229,17 @@ test "a silent player can be skipped after three minutes, but only once" with sc
     replies = simulate(only: [], () => tasks.map_index(2, i => send("p{i + 1}", "skip\n")))
     expect replies.all(reply => reply.count("is skipped") == 1)
     expect replies.count(reply => reply.contains("! p1 gets 3 minutes to think.")) == 1
+  })
+}
+
+test "the help and the rules can be read before joining, and the help lists real commands"
+    with scenarios {
+  with_server(() => {
+    _ = receive("ann")
+    expect send("ann", "rules\n").contains("without assuming itself")
+    for line in send("ann", "help\n").lines().filter(line => not line.starts_with(" ")) {
+      word = line.cut(' ').0.trim_chars(",")
+      expect not send("ann", "{word}\n").contains("That isn't a command")
+    }
   })
 }

@@ -5,6 +5,7 @@ import tasks
 import server/listener
 import ./command { Refused }
 import ./hall { Shared }
+import ./help
 
 const max_line_size = 256
 
@@ -16,8 +17,6 @@ pub const options: listener.Options = listener.Options {
   memory_per_connection: 128 << 10,
 }
 
-const greeting = "Welcome to The Bag of All Bags. Type: join NAME [ROOM]\n"
-
 // However a connection ends, even in a panic, its Guest is dropped, and that frees its place.
 unique type Guest { client: Int } cleanup disconnect(client)
 
@@ -27,7 +26,7 @@ fn disconnect(client: Int) {
 
 pub fn handle_connection(edit connection: listener.Connection) {
   guest = Guest { client: shared_state.change(Shared, (state, _) => state.connect()) }
-  connection.send(greeting)
+  connection.send(help.greeting)
   loop {
     outbox = shared_state.change(Shared, (state, _) => state.take_outbox(guest.client))
     connection.send(outbox.text)
