@@ -243,3 +243,20 @@ test "the help and the rules can be read before joining, and the help lists real
     }
   })
 }
+
+test "a client that stops reading is dropped, and holds up nobody" with scenarios {
+  with_server(() => {
+    gather(["ann", "bob"])
+    for _ in 0..30 {
+      expect send("bob", "leave\njoin bob\n".repeat(100)).count("bob joined") == 100
+    }
+
+    var heard = ""
+    for _ in 0..5 {
+      if not heard.ends_with("Goodbye.\n") { heard.add(receive("ann")) }
+    }
+
+    expect heard.ends_with("You fell too far behind. Goodbye.\n")
+    expect receive("bob") == "ann left.\n"
+  })
+}

@@ -15,7 +15,9 @@ pub fn explain(contents: Contents, question: Question) -> Text {
   var text = "Is {question.thing.name()} in {letter(question.bag)}? {answer(lines[0].verdict)}\n"
   for line in lines.first_items(max_lines) { text.add(paragraph(sentence(contents, line), 2)) }
   if lines.get(max_lines) is some(next) {
-    text.add("  There's more. To go on, type: why {next.items[0].name()} in {letter(next.bag)}\n")
+    text.add(
+      "  There's more. Ask about any step, as in: why {next.items[0].name()} in {letter(next.bag)}\n"
+    )
   }
 
   if lines[0].verdict == :unsettled {

@@ -1,4 +1,5 @@
 import ./board { Board }
+import ./cards
 import ./helpers { busy_board, labeled }
 
 // Returns the explanation without its line breaks.
@@ -62,4 +63,13 @@ test "every question on a busy board gets a short answer, whose last line is tru
       }
     }
   }
+}
+
+test "a long argument stops at a question to ask next" {
+  var board = Board { labels: List.filled(12, cards.Label { card: :inside, named: [11] }) }
+  board.labels[0] = cards.Label { card: :empty_bags }
+  board.labels[11] = cards.Label { card: :inside, named: [1] }
+  text = why(board, "B", 0)
+  expect text.count(" takes ") == 20
+  expect text.contains("There's more. Ask about any step, as in: why K in B")
 }

@@ -1,8 +1,59 @@
-// Runs the built server, whose path is in PROGRAM, on real sockets.
+// Plays fifty four-player games at once against the built server, whose path is in PROGRAM, and
+// then asks for the reasoning behind every verdict of each.
 import exec
 import net
 import settings
+import tasks
 import unix
+
+const room_count = 50
+const letters = "ABCDEFGHIJKL"
+
+const trinkets: List<Text> =
+  ["red", "green", "blue"].flat_map(color => ["{color}-key", "{color}-coin", "{color}-bell"])
+
+// Replies have no end mark, so each request is followed by a line whose refusal serves as one.
+const end_mark = "! That isn't a command. For a list, type: help\n"
+
+fn ask(client: net.Conn, lines: Str) -> Text {
+  client.add("{lines}\nover\n".bytes)
+  var reply = ""
+  while not reply.ends_with(end_mark) {
+    reply.add((client.next() else panic("the server hung up")).utf8_lossy())
+  }
+
+  text = reply.trim_suffix(end_mark)
+  if text.lines().any(line => line.starts_with("!")) { panic("{lines} was refused: {text}") }
+  text
+}
+
+fn play_game(port: net.Port, room: Int) {
+  clients = List.filled_by(4, _ => net.connect("127.0.0.1", port))
+  for seat, client in clients { _ = ask(client, "join p{seat} room-{room}") }
+  _ = ask(clients[0], "start")
+
+  for turn in 0..32 {
+    seat = (turn / 4 + turn) % 4
+    _ = ask(clients[seat], "")
+    blanks = ask(clients[seat], "hand").lines()[1].count("_")
+    var move = "1 {Char(letters[3 * seat + Random.below(3)])}"
+    for _ in 0..blanks {
+      move.add(" {Char(letters[(3 * seat + 3 + Random.below(9)) % 12])}")
+    }
+
+    if not ask(clients[seat], "try {move}\nplay {move}").contains("p{seat} labels") {
+      panic("{move} wasn't played")
+    }
+  }
+
+  if not ask(clients[0], "").contains("The game is over") { panic("the game didn't end") }
+
+  things = trinkets + letters.char_list().map(letter => "{letter}")
+  for bag in letters.chars {
+    answers = ask(clients[0], things.map(thing => "why {thing} in {bag}").join("\n"))
+    if answers.count(" in {bag}? ") != things.size { panic("a question about {bag} got no answer") }
+  }
+}
 
 fn main() {
   program = Env.get("PROGRAM") else panic("PROGRAM isn't set")
@@ -12,8 +63,7 @@ fn main() {
     else panic("the server didn't start")
   if Exec.stream(server, :output)?.next() is none { panic("the server didn't start") }
 
-  client = net.connect("127.0.0.1", port)
-  if not (client.next() else []).starts_with("Welcome") { panic("there was no greeting") }
+  _ = tasks.map_index(room_count, room => play_game(port, room))
 
   // On Windows, :term is a kill.
   stopped = exec.stop(server, :term, 10s)
