@@ -97,6 +97,11 @@ pub fn Hall.run(edit self, edit tx: Tx, client: Int, command: Command) {
   }
 }
 
+// This goes through the outbox too, or it could overtake the news that explains it.
+pub fn Hall.refuse(edit self, edit tx: Tx, client: Int, refused: Refused) {
+  @tell(edit tx, client, "! {refused.reason}\n")
+}
+
 fn Hall.room_of(self, client: Int) -> Name {
   @clients.at(client).room else fail Refused { reason: "Join a room first: join NAME [ROOM]" }
 }

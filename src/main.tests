@@ -119,6 +119,9 @@ test "players who start at once get one game" with scenarios {
     replies = simulate(only: [], () => tasks.map_index(3, i => send("p{i}", "start\n")))
     expect replies.all(reply => reply.count("The game begins.") == 1)
     expect replies.count(reply => reply.contains("! The game has already started.")) == 2
+
+    // A refusal never arrives ahead of the news that explains it.
+    expect replies.all(reply => reply.starts_with("The game begins."))
   })
 }
 

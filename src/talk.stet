@@ -35,7 +35,7 @@ pub fn handle_connection(edit connection: listener.Connection) {
     // A typing slip mustn't cost a player their game, so no refusal closes the connection. The
     // listener itself closes one that comes from a browser.
     serve_line(edit connection, guest.client) catch Refused(refused) {
-      connection.send("! {refused.reason}\n")
+      shared_state.change(Shared, (state, tx) => state.refuse(edit tx, guest.client, refused))
     }
   }
 }
