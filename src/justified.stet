@@ -111,6 +111,7 @@ pub proof fn order_never_matters(rules: [Rule], a: [Finding], b: [Finding]) {
   claim every question in 0..rules.size { a[question].verdict == b[question].verdict }
 
   prove every question in 0..rules.size { a[question].verdict == b[question].verdict } by {
+    // Each agrees with whatever the other settles, so they leave the same questions unsettled.
     agrees(rules, a, b, question)
     agrees(rules, b, a, question)
   }

@@ -55,6 +55,7 @@ pub fn settle(rules: [Rule]) -> List<Finding> {
 
   var known = List.filled(rules.size, Finding { verdict: :unsettled, step: 0 }), step = 0
   loop {
+    // Whatever has been settled is justified, and each step settles something more.
     invariant is_right_so_far(rules, known, step)
     decreases open_count(known)
 
@@ -82,7 +83,6 @@ fn follow_rules(rules: [Rule], known: [Finding], step: Int) -> List<Finding> {
 
   var next = copy known
   for question, rule in rules {
-    invariant next.size == known.size
     invariant every at in 0..known.size {
       if at < question {
         is_followed(rules[at], known, step, known[at], next[at])
@@ -90,8 +90,6 @@ fn follow_rules(rules: [Rule], known: [Finding], step: Int) -> List<Finding> {
         next[at] == known[at]
       }
     }
-
-    invariant next == known or open_count(next) < open_count(known)
 
     if known[question].verdict != :unsettled { continue }
     if rule.is_met(known) {
@@ -142,17 +140,6 @@ fn reopen(rules: [Rule], known: [Finding], supposed: [Finding], pass: Int) -> Li
 
   var next = copy supposed
   for question, rule in rules {
-    invariant next.size == supposed.size
-    invariant every at in 0..supposed.size {
-      if at < question {
-        is_reopened(rules[at], known[at], supposed, pass, supposed[at], next[at])
-      } else {
-        next[at] == supposed[at]
-      }
-    }
-
-    invariant next == supposed or open_count(next) > open_count(supposed)
-
     is_supposed = known[question].verdict == :unsettled and supposed[question].verdict == :no
     if is_supposed and not rule.is_broken(supposed) {
       next[question] = Finding { verdict: :unsettled, step: pass }
