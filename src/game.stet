@@ -126,6 +126,7 @@ pub fn Game.pass(edit self, seat: Seat) fails Foul {
 
 // The player's bags keep their labels, since other labels may name them.
 pub fn Game.leave(edit self, seat: Seat) {
+  claim if not (old self).is_over() { @players[seat].has_left and @mover() != seat }
   claim @board == old @board
   claim @players.size == (old @players).size
   claim every at in 0..@players.size {
