@@ -14,3 +14,16 @@
 5. Sure contents score, unsettled ones cost points, and nothing else changes my score.
 6. Only I label my bags, on my turn, with a card from my hand, which nobody else sees. A refused move changes nothing.
 7. The reasoning that I'm given is true, and agrees with the score.
+
+## Other rules that a player would notice
+- Case doesn't matter in what's typed. A name or a room is up to 16 letters, digits or hyphens, and the room is `main` unless one is named.
+- A refusal is one line that begins with `!`, and never closes the connection. A line may have 256 bytes.
+- Nobody can join a room during its game, and there's no way back to a seat that was left.
+- Leaving, quitting and a dropped connection all forfeit. The player's bags keep their labels and can still be named, but stop scoring. The last player left wins at once.
+- Players who tie share the win.
+- Seats go by the order of joining, and move along by one for each later game in the room.
+- A finished game can be looked at and asked about until the next one starts.
+- A covered label, or a hand that's traded in, goes under the deck.
+- Two blanks may name the same bag.
+- An explanation stops after 20 steps, and any step can be asked about in turn.
+- A client is disconnected after an hour of silence, or once 64 KB is waiting to be sent to it.
