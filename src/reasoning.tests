@@ -46,6 +46,80 @@ test "the paradox is spelled out" {
       + `That leads to a circle with a "not" in it, which no plain fact settles.`
 }
 
+// Returns the steps about an unsettled thing, after checking the lines before and after them.
+fn unsettled_steps(board: Board, thing: Str, bag: Bag) -> Text {
+  first = "Is {thing} in {letter(bag)}? That can't be settled. "
+  last = ` That leads to a circle with a "not" in it, which no plain fact settles.`
+  text = why(board, thing, bag)
+  expect text.starts_with(first) and text.ends_with(last)
+  text[first.size..text.size - last.size]
+}
+
+const paradox_step = `A takes "every bag that doesn't hold itself", so A is in A if A is not in A, and that's unsettled.`
+
+const red_key_circle =
+  `A takes "everything not in D", so red-key is in A if red-key is not in D, and that's unsettled. `
+    + `D takes "everything in A", so red-key is in D if red-key is in A, and that's unsettled.`
+
+test "to be empty, a bag must hold none of the things" {
+  board = labeled([("A", :outside, "D"), ("D", :inside, "A"), ("E", :empty_bags, "")])
+  expect unsettled_steps(board, "A", 4)
+    == `E takes "every empty bag", so A is in E if A holds nothing. `
+      + "That's unsettled for each of the 15 things. "
+      + "The one to follow is whether red-key is in A. {red_key_circle}"
+}
+
+test "to hold nothing red, a bag must hold none of the red things" {
+  board =
+    labeled([("A", :outside, "D"), ("D", :inside, "A"), ("E", :non_holders_of_color(:red), "")])
+  expect unsettled_steps(board, "A", 4)
+    == `E takes "every bag that holds nothing red", so A is in E `
+      + "if A holds none of red-key, red-coin, red-bell, A and D. "
+      + "That's unsettled for each of the 5 things. "
+      + "The one to follow is whether red-key is in A. {red_key_circle}"
+}
+
+test "a step with two unsettled needs gives both, and says which it follows" {
+  board = labeled([
+    ("A", :non_self_holders, ""),
+    ("D", :inside, "A"),
+    ("B", :inside, "D"),
+    ("E", :in_first_only, "AB"),
+  ])
+  expect unsettled_steps(board, "A", 4)
+    == `E takes "everything in A but not in B", so A is in E `
+      + "if A is in A, which is unsettled, and A is not in B, which is unsettled. "
+      + "The one to follow is whether A is in A. {paradox_step}"
+}
+
+test "a sure need after an unsettled one is given, and gets no step" {
+  board = labeled([("A", :non_self_holders, ""), ("D", :nested_inside, "A")])
+  expect unsettled_steps(board, "B", 3)
+    == `D takes "everything in the bags that A holds", so B is in D `
+      + "if A is in A, which is unsettled, and B is in A, which is sure. {paradox_step}"
+}
+
+test "a sure need before an unsettled one is given, and gets no step" {
+  board =
+    labeled([("A", :non_self_holders, ""), ("B", :colored(:red), ""), ("D", :in_first_only, "BA")])
+  expect unsettled_steps(board, "A", 3)
+    == `D takes "everything in B but not in A", so A is in D `
+      + "if A is in B, which is sure, and A is not in A, which is unsettled. {paradox_step}"
+}
+
+test "a step gives just one of the ways in" {
+  board = labeled([("A", :non_self_holders, ""), ("D", :in_either, "AB")])
+  expect explain(board.work_out(), Question { thing: :bag(0), bag: 3 }) == """
+    Is A in D? That can't be settled.
+      D takes "everything in A or in B", so A is in D if A is in A, and that's
+        unsettled.
+      A takes "every bag that doesn't hold itself", so A is in A if A is not in
+        A, and that's unsettled.
+    That leads to a circle with a "not" in it, which no plain fact settles.
+
+    """
+}
+
 test "every question on a busy board gets a short answer, whose last line is true" {
   contents = busy_board(each(0..40)).work_out()
   for bag in contents.board.bags() {
