@@ -54,7 +54,7 @@ test "the bag of empty bags is a paradox once no other bag is empty" {
 // A slow model, from the cards' words, by another method than the logic module's. It fills the bags
 // from empty, taking every "not" from a guess. Too small a guess gives too much and too large a
 // guess too little, so guessing the last answer closes in on what's sure and what's possible.
-type Filling = Set<(Thing, Int)>
+pub type Filling = Set<(Thing, Int)>
 
 fn model_fill(board: Board, guess: Filling) -> Filling {
   var filled = Filling()
@@ -71,7 +71,7 @@ fn model_fill(board: Board, guess: Filling) -> Filling {
   }
 }
 
-fn model_things(board: Board) -> List<Thing> {
+pub fn model_things(board: Board) -> List<Thing> {
   trinkets = Color.all.flat_map(color => things.Shape.all.map(shape => Thing.trinket(color, shape)))
   trinkets + List.filled_by(board.labels.size, bag => Thing.bag(bag))
 }
@@ -85,7 +85,13 @@ fn model_color(thing: Thing) -> Color {
   }
 }
 
-fn model_takes(board: Board, label: Label, thing: Thing, filled: Filling, guess: Filling) -> Bool {
+pub fn model_takes(
+  board: Board,
+  label: Label,
+  thing: Thing,
+  filled: Filling,
+  guess: Filling,
+) -> Bool {
   all = model_things(board)
   named = label.named
   match label.card {

@@ -50,7 +50,8 @@ pub spec fn follows(rule: Rule, findings: [Finding]) -> Bool {
 }
 
 // For a yes, these are all that one way needs, each met in an earlier step. For a no, they're what
-// closes each way. For an unsettled question, it's an unsettled condition of a way that's open.
+// closes each way. For an unsettled question, they're all that one way needs, of which none is
+// false and some are unsettled.
 pub spec fn are_grounds(
   rule: Rule,
   findings: [Finding],
@@ -64,12 +65,9 @@ pub spec fn are_grounds(
     :no => given.size == rule.ways.size and every at in 0..given.size {
       rule.ways[at].conditions.has(given[at]) and closes(given[at], findings, finding.step)
     }
-    :unsettled => given.size == 1
-      and finding_of(given[0], findings).verdict == :unsettled
-      and any way in rule.ways {
-        way.conditions.has(given[0])
-          and every condition in way.conditions { not is_false(condition, findings) }
-      }
+    :unsettled => (any way in rule.ways { way.conditions == given })
+      and (every condition in given { not is_false(condition, findings) })
+      and any condition in given { finding_of(condition, findings).verdict == :unsettled }
   }
 }
 
