@@ -13,7 +13,8 @@
 4. The order in which bags are examined never changes the result.
 5. Sure contents score, unsettled ones cost points, and nothing else changes my score.
 6. Only I label my bags, on my turn, with a card from my hand, which nobody else sees. A refused move changes nothing.
-7. The reasoning that I'm given is true, and agrees with the score.
+7. Every step of the reasoning that I'm given is true as it's written. When it says that a thing is in a bag if something is so, that's enough, by the bag's label, to put it there.
+8. The reasoning agrees with the board and the score.
 
 ## Other rules that a player would notice
 - Case doesn't matter in what's typed. A name or a room is up to 16 letters, digits or hyphens, and the room is `main` unless one is named.
@@ -25,5 +26,7 @@
 - A finished game can be looked at and asked about until the next one starts.
 - A covered label, or a hand that's traded in, goes under the deck.
 - Two blanks may name the same bag.
+- A step about an unsettled thing gives all that one way into the bag needs, and says which of that is sure and which is unsettled. The steps after it follow its first unsettled need, which it names if there are several. Sure needs get no steps.
+- A need that a label asks for twice is given once.
 - An explanation stops after 20 steps, and any step can be asked about in turn.
 - A client is disconnected after an hour of silence, or once 64 KB is waiting to be sent to it.

@@ -59,13 +59,13 @@ The labels are turned into rules, and a solver settles the rules. These are prov
 - A bag of all bags that don't hold themselves is always unsettled about itself, and a bag of all bags that do is never in itself.
 - The game accepts a play exactly when it's that seat's turn, the bag is its own, and each blank names a rival's bag. A play changes that one label, to the card from the hand, and no other hand. A refused play or pass changes nothing.
 - A score changes only when a round is scored, and then by the points above for that player's three bags, unless they've left.
-- The facts that are picked to explain a verdict are true, and are grounds for it.
+- The facts that are picked to explain a yes or a no are true, and are grounds for it. For an unsettled thing, they're all that one open way in needs, and the need that's picked to follow is unsettled.
 
 These are only tested:
 
 - That the right things are listed as in play, and that the cards are turned into the right rules, apart from the two cases above. Hundreds of boards are compared with a separate, slow model, and with the same boards in another order.
 - The order of turns, when rounds and games end, who wins, and that no card is lost.
-- The wording of the board and the reasoning.
+- The wording of the board and the reasoning, and that following an unsettled thing's needs leads to a circle with a "not" in it. On hundreds of boards, every step of every answer is read back from its words, and checked against the board and the slow model.
 - The server: that a connection acts for its own seat and sees only its own hand, and how it copes with players who act at once, drop out or stop reading. test/run.stet plays fifty games at once on the built program.
 
 ## The code

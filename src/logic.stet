@@ -27,6 +27,10 @@ pub fn Condition.is_broken(self, findings: [Finding]) -> Bool {
   findings[@question].verdict == if @wants_yes { Verdict.no } else { Verdict.yes }
 }
 
+pub fn Condition.is_unsettled(self, findings: [Finding]) -> Bool {
+  findings[@question].verdict == :unsettled
+}
+
 pub fn Way.is_met(self, findings: [Finding]) -> Bool {
   @conditions.all(condition => condition.is_met(findings))
 }
@@ -151,6 +155,7 @@ fn reopen(rules: [Rule], known: [Finding], supposed: [Finding], pass: Int) -> Li
 
 // Returns the conditions that account for a question's verdict.
 pub fn grounds(rules: [Rule], findings: [Finding], question: Size) -> List<Condition> {
+  proved require is_right(rules, findings)
   claim are_grounds(rules[question], findings, findings[question], result)
 
   ways = rules[question].ways
@@ -168,11 +173,17 @@ pub fn grounds(rules: [Rule], findings: [Finding], question: Size) -> List<Condi
     :unsettled => {
       way = ways.first_where(way => way.is_open(findings, step))
         else panic("an unsettled question is possible")
-      doubt = way.conditions.first_where(condition => not condition.is_met(findings))
-        else panic("an unsettled question doesn't follow")
-      [doubt]
+      way.conditions
     }
   }
+}
+
+// Returns the one of an unsettled question's grounds that's followed toward its circle.
+pub fn lead(findings: [Finding], given: [Condition]) -> Condition {
+  claim given.has(result) and finding_of(result, findings).verdict == :unsettled
+
+  given.first_where(condition => condition.is_unsettled(findings))
+    else panic("an unsettled question doesn't follow")
 }
 
 pub fn Condition.is_earlier(self, findings: [Finding], step: Int) -> Bool {

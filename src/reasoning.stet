@@ -35,7 +35,8 @@ table answer(verdict: Verdict) -> Str {
   :unsettled => "That can't be settled."
 }
 
-// Returns the line for a question, and then those for all that it rests on, each only once.
+// Returns the line for a question, and then those for all that it rests on, each only once. From
+// an unsettled line, it follows just one need.
 fn argument(contents: Contents, asked: Question) -> List<Line> {
   var lines = List<Line>(), queue: List<Size> = [asked.index()], done = 0
   while queue.get(done) is some(index) {
@@ -43,7 +44,11 @@ fn argument(contents: Contents, asked: Question) -> List<Line> {
     Question { thing, bag } = Question.from_index(index)
     logic.Finding { verdict, step } = contents.findings[index]
     grounds = logic.grounds(contents.rules, contents.findings, index)
-    for ground in grounds { queue.push_unique(ground.question) }
+    if verdict == :unsettled {
+      queue.push_unique(logic.lead(contents.findings, grounds).question)
+    } else {
+      for ground in grounds { queue.push_unique(ground.question) }
+    }
 
     alike = lines.find_where(
       line => line.bag == bag and line.verdict == verdict and line.grounds.is_empty()
@@ -62,7 +67,7 @@ fn sentence(contents: Contents, line: Line) -> Text {
   bag = letter(line.bag)
   label = contents.board.labels[line.bag] else return "{bag} has no label, so it holds nothing."
   takes = "{bag} takes \"{label.phrase()}\""
-  items = listed(line.items.map(item => item.name()), "and")
+  items = named(line.items, "and")
   match line.verdict {
     :yes if line.grounds.is_empty() => "{takes}, which plainly includes {items}."
     :no if line.grounds.is_empty() => "{takes}, which plainly leaves out {items}."
@@ -78,9 +83,48 @@ fn sentence(contents: Contents, line: Line) -> Text {
 
       "{takes}, but {obstacles.join(", and ")}, so {items} is not in {bag}."
     }
-    :unsettled =>
-      "{takes}, so {items} is in {bag} if {wish(line.grounds[0])}, and that's unsettled."
+    :unsettled => "{takes}, so {items} is in {bag} if {way_in(contents, line.grounds)}"
   }
+}
+
+// Says all that an open way needs, which of that is unsettled, and which need is followed.
+fn way_in(contents: Contents, grounds: [Condition]) -> Text {
+  // "Everything in the bags that A holds" can ask twice that A is in A.
+  var needs = List<Condition>()
+  for ground in grounds { needs.push_unique(ground) }
+  if needs is [only] { return "{wish(only)}, and that's unsettled." }
+
+  text = absences(contents, needs) else one_by_one(contents, needs)
+  if needs.count(need => need.is_unsettled(contents.findings)) == 1 { return text }
+  lead = logic.lead(contents.findings, grounds)
+  "{text} The one to follow is whether {wish(Condition { ..lead, wants_yes: true })}."
+}
+
+fn one_by_one(contents: Contents, needs: [Condition]) -> Text {
+  clauses = needs.map(need => {
+    "{wish(need)}, which is {if need.is_unsettled(contents.findings) { "unsettled" } else { "sure" }}"
+  })
+
+  "{clauses.join(", and ")}."
+}
+
+// Sums up needs that all keep things out of one bag, or returns none if they don't.
+fn absences(contents: Contents, needs: [Condition]) -> Text? {
+  bag = Question.from_index(needs[0].question).bag
+  if needs.any(need => need.wants_yes or Question.from_index(need.question).bag != bag) {
+    return none
+  }
+
+  items = needs.map(need => Question.from_index(need.question).thing)
+  doubted = items.filter(item => contents.verdict(item, bag) == :unsettled)
+  held = if items == contents.board.things() { "nothing" } else { "none of {named(items, "and")}" }
+  status = if doubted == items {
+    "unsettled for each"
+  } else {
+    "unsettled for {named(doubted, "and")}, and sure for the rest"
+  }
+
+  "{letter(bag)} holds {held}. That's {status} of the {items.size} things."
 }
 
 // Returns the grounds that were only ruled out along with the line itself.
@@ -112,6 +156,10 @@ fn facts(contents: Contents, conditions: [Condition]) -> Text {
   })
 
   clauses.join(", and ")
+}
+
+fn named(items: [Thing], conjunction: Str) -> Text {
+  listed(items.map(item => item.name()), conjunction)
 }
 
 fn listed(items: [Text], conjunction: Str) -> Text {

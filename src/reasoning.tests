@@ -107,6 +107,23 @@ test "a sure need before an unsettled one is given, and gets no step" {
       + "if A is in B, which is sure, and A is not in A, which is unsettled. {paradox_step}"
 }
 
+test "a long list says which of its needs are unsettled, and that the rest are sure" {
+  board =
+    labeled([("A", :non_self_holders, ""), ("B", :in_first_only, "AA"), ("E", :empty_bags, "")])
+  expect unsettled_steps(board, "B", 4).starts_with(
+    `E takes "every empty bag", so B is in E if B holds nothing. `
+      + "That's unsettled for A and B, and sure for the rest of the 15 things. "
+      + "The one to follow is whether A is in B. B takes"
+  )
+}
+
+test "a need that a label asks for twice is one need" {
+  board = labeled([("A", :non_self_holders, ""), ("D", :nested_inside, "A")])
+  expect unsettled_steps(board, "A", 3)
+    == `D takes "everything in the bags that A holds", so A is in D if A is in A, `
+      + "and that's unsettled. {paradox_step}"
+}
+
 test "a step gives just one of the ways in" {
   board = labeled([("A", :non_self_holders, ""), ("D", :in_either, "AB")])
   expect explain(board.work_out(), Question { thing: :bag(0), bag: 3 }) == """
@@ -130,10 +147,11 @@ test "every question on a busy board gets a short answer, whose last line is tru
 
       lines = argument(contents, Question { thing, bag })
       if lines[0].verdict == :unsettled {
-        back_to = Question.from_index(lines[lines.size - 1].grounds[0].question)
+        leads = lines.map(line => logic.lead(contents.findings, line.grounds))
+        back_to = Question.from_index(leads[leads.size - 1].question)
         start = lines.find_where(line => line.bag == back_to.bag and line.items == [back_to.thing])
           else panic("the chain doesn't close")
-        expect lines[start..].any(line => not line.grounds[0].wants_yes)
+        expect leads[start..].any(lead => not lead.wants_yes)
       }
     }
   }
