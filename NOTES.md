@@ -1,10 +1,7 @@
 # Notes
 
 ## Open questions about the spec
-- **Is a thing that could only get in by assuming itself out, or unsettled?** The spec only says that it isn't in. Here it's out, and costs nothing, so a bag of "every bag that holds itself" doesn't hold itself. Unsettled is kept for circles that pass through a "not". Logicians call this the well-founded semantics.
-- **May a player label a rival's bag?** Here, no. A rival's bag is tangled through a label on your own.
-- **Is a label one card, or several?** Here it's one, and a new card replaces the old one.
-- **The spec gives no deck, points, turns or ending.** Those in README.md are this program's choices.
+None.
 
 ## Rules that must always hold
 1. Nothing is in a bag unless that follows from the labels without assuming itself.
@@ -17,6 +14,8 @@
 8. The reasoning agrees with the board and the score.
 
 ## Other rules that a player would notice
+- A thing that could only get in by assuming itself is out, and costs nothing, so a bag of "every bag that holds itself" doesn't hold itself.
+- A label is one card, and a new card replaces the old one.
 - Case doesn't matter in what's typed. A name or a room is up to 16 letters, digits or hyphens, and the room is `main` unless one is named.
 - A refusal is one line that begins with `!`, and never closes the connection. A line may have 256 bytes.
 - Nobody can join a room during its game, and there's no way back to a seat that was left.
