@@ -1,6 +1,7 @@
 // Reads explanations as a player would, from their words alone, and checks each step against the
 // board and against the slow model of what the cards mean.
 import ./board { Board, Contents, Filling, Question, model_takes, model_things }
+import ./cards { Label }
 import ./helpers { Draft, Players, busy_board, drafted }
 import ./reasoning
 import ./things { Bag, Thing, letter }
@@ -16,6 +17,20 @@ test "every step on any board is true" (players: Players, drafts: [Draft; 12]) {
 }
 
 test "every step on a busy board is true" { expect_true_answers(busy_board(each(0..100))) }
+
+// Each bag copies the next, and K sends the chain back to A. Drawn boards are never this long.
+test "a chain that's cut short goes on from the need that it was following" {
+  var board = Board { labels: List.filled(12, Label { card: :colored(:blue) }) }
+  for bag in 0..10 {
+    board.labels[bag] = Label { card: :in_first_only, named: [bag + 1, 11] }
+  }
+
+  board.labels[10] = Label { card: :non_holders_of, named: [0] }
+  expect reasoning.explain(board.work_out(), Question { thing: :bag(1), bag: 0 }).ends_with(
+    "as in: why A in K\nThat leads to a circle with a \"not\" in it, which no plain fact settles.\n"
+  )
+  expect_true_answers(board)
+}
 
 fn expect_true_answers(board: Board) {
   contents = board.work_out()
