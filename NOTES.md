@@ -26,6 +26,6 @@ None.
 - A covered label, or a hand that's traded in, goes under the deck.
 - Two blanks may name the same bag.
 - A step about an unsettled thing gives all that one way into the bag needs, and says which of that is sure and which is unsettled. The steps after it follow its first unsettled need, which it names if there are several. Sure needs get no steps.
-- A need that a label asks for twice is given once.
+- In such a step, a need that the label asks for twice counts as one.
 - An explanation stops after 20 steps, and any step can be asked about in turn.
 - A client is disconnected after an hour of silence, or once 64 KB is waiting to be sent to it.
