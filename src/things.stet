@@ -27,13 +27,43 @@ pub fn letter(bag: Bag) -> Text { "{Char(u8('A' + bag))}" }
 
 // Returns the trinkets, and then the first `bag_count` bags.
 pub fn in_play(bag_count: Size) -> List<Thing> {
-  List.filled_by(trinket_count + bag_count, Thing.from_index)
+  // None is left out, and none could be scored twice.
+  claim every thing: Thing { result.has(thing) == is_in_play(thing, bag_count) }
+  claim every later in 0..result.size {
+    every earlier in 0..later { result[earlier] != result[later] }
+  }
+
+  listed = List.filled_by(trinket_count + bag_count, Thing.from_index)
+  prove every thing: Thing {
+    if is_in_play(thing, bag_count) { listed[thing.index()] == thing }
+  }
+
+  listed
+}
+
+pub spec fn is_in_play(thing: Thing, bag_count: Int) -> Bool {
+  match thing {
+    :trinket(_, _) => true
+    :bag(bag) => bag < bag_count
+  }
 }
 
 pub fn Thing.color(self) -> Color {
+  claim result == color_of(self)
+
   match self {
     :trinket(color, _) => color
     :bag(bag) => Color.all[bag % bags_each]
+  }
+}
+
+// Each player has a red bag, a green one and a blue one, in that order.
+pub spec fn color_of(thing: Thing) -> Color {
+  match thing {
+    :trinket(color, _) => color
+    :bag(0 | 3 | 6 | 9) => :red
+    :bag(1 | 4 | 7 | 10) => :green
+    :bag(_) => :blue
   }
 }
 
@@ -49,6 +79,8 @@ pub fn Thing.from_name(name: Str) -> Thing? {
 }
 
 pub fn Thing.index(self) -> Size {
+  claim result < max_things and Thing.from_index(result) == self
+
   match self {
     :trinket(color, shape) => Int(color) * Shape.all.size + Int(shape)
     :bag(bag) => trinket_count + bag
