@@ -1,7 +1,9 @@
 // Works out what's in each bag, by turning the labels into rules for the logic module.
+part meaning
+
 import ./cards { Label }
 import ./logic { Condition, Finding, Rule, Verdict, Way }
-import ./things { Bag, Color, Thing, max_bags, max_things }
+import ./things { Bag, Color, Thing, color_of, is_in_play, max_bags, max_things }
 
 // Each bag's label. A bag without one holds nothing.
 pub data Board { labels: List<Label?> } where labels.size <= max_bags
@@ -78,6 +80,10 @@ pub fn Board.has(self, thing: Thing) -> Bool { thing is not :bag(bag) or bag < @
 
 // What each card means.
 fn Board.rule_for(self, question: Question) -> Rule {
+  claim every seen: Evidence {
+    seen.meets(result) == takes(self, seen, question.thing, question.bag)
+  }
+
   thing = question.thing
   Label { card, named } = @labels[question.bag] else return plainly(false)
   if not @has(thing) { return plainly(false) }

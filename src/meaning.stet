@@ -1,0 +1,74 @@
+// What the labels mean, in terms of bags and things, and what it means for a board to be worked out
+// rightly. It's written from the cards' words, and none of it runs.
+part of board
+
+// Which findings may be used as grounds for putting a thing in a bag.
+pub spec type Standard =
+  | sure                 // any yes or no
+  | settled_before(Int)  // a yes or a no from an earlier step
+  | not_closed_by(Int)   // all that this step hasn't ruled out
+  | open_at(Int)         // all that isn't false, apart from assuming an "in" that comes later
+
+pub spec data Evidence { findings: List<Finding>, standard: Standard }
+
+// Whether the bag's label takes the thing, on this evidence. A bag with no label takes nothing.
+pub spec fn takes(board: Board, seen: Evidence, thing: Thing, bag: Bag) -> Bool {
+  count = board.labels.size
+  some(some(label)) = board.labels.get(bag) else return false
+  named = label.named
+  is_in_play(thing, count) and match label.card {
+    :colored(color) => color_of(thing) == color
+    :shaped(shape) => match thing {
+      :trinket(_, its_shape) => its_shape == shape
+      :bag(other) => any color: Color { seen.is_in(:trinket(color, shape), other) }
+    }
+    :all_bags => thing is :bag(_)
+    :empty_bags => thing is :bag(other) and every item: Thing {
+      if is_in_play(item, count) { seen.is_out(item, other) }
+    }
+    :self_holders => thing is :bag(other) and seen.is_in(thing, other)
+    :non_self_holders => thing is :bag(other) and seen.is_out(thing, other)
+    :holders_of_color(color) => thing is :bag(other) and any item: Thing {
+      is_in_play(item, count) and color_of(item) == color and seen.is_in(item, other)
+    }
+    :non_holders_of_color(color) => thing is :bag(other) and every item: Thing {
+      if is_in_play(item, count) and color_of(item) == color { seen.is_out(item, other) }
+    }
+    :non_holders_of => thing is :bag(other) and named is [first] and seen.is_out(:bag(first), other)
+    :inside => named is [first] and seen.is_in(thing, first)
+    :outside => named is [first] and seen.is_out(thing, first)
+    :in_either =>
+      named is [first, second] and (seen.is_in(thing, first) or seen.is_in(thing, second))
+    :in_first_only =>
+      named is [first, second] and seen.is_in(thing, first) and seen.is_out(thing, second)
+    :nested_inside => named is [first] and any inner: Bag {
+      inner < count and seen.is_in(:bag(inner), first) and seen.is_in(thing, inner)
+    }
+  }
+}
+
+spec fn Evidence.is_in(self, thing: Thing, bag: Bag) -> Bool {
+  @allows(Condition { question: Question { thing, bag }.index(), wants_yes: true })
+}
+
+spec fn Evidence.is_out(self, thing: Thing, bag: Bag) -> Bool {
+  @allows(Condition { question: Question { thing, bag }.index(), wants_yes: false })
+}
+
+spec fn Evidence.allows(self, need: Condition) -> Bool {
+  opaque
+  holds = logic.holds(need, @findings)
+  match @standard {
+    :sure => holds
+    :settled_before(step) => holds and logic.step_of(need, @findings) < step
+    :not_closed_by(step) => not logic.closes(need, @findings, step)
+    :open_at(step) => not logic.is_false(need, @findings)
+      and (not need.wants_yes or holds or logic.step_of(need, @findings) < step)
+  }
+}
+
+spec fn Evidence.meets(self, rule: Rule) -> Bool {
+  any way in rule.ways {
+    every need in way.conditions { @allows(need) }
+  }
+}
