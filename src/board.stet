@@ -24,8 +24,12 @@ pub type Contents {
   pub readonly findings: List<Finding>,
 }
   claim logic.is_right(@rules, @findings)
+  claim are_rules_of(@board, @rules)
+  claim is_justified(@board, @findings)
 
 pub fn Board.work_out(self) -> Contents {
+  claim result.board == self
+
   // A bag of all bags that don't hold themselves is always unsettled about itself.
   claim every bag: Bag {
     if @labels.get(bag) is some(some(label)) and label.card == :non_self_holders {
@@ -42,10 +46,17 @@ pub fn Board.work_out(self) -> Contents {
 
   rules = List.filled_by(@labels.size * max_things, index => @rule_for(Question.from_index(index)))
   findings = logic.settle(rules)
+  proof rules_stand_for_labels(self, rules, findings)
   Contents { board: self, rules, findings }
 }
 
 pub fn Contents.verdict(self, thing: Thing, bag: Bag) -> Verdict {
+  // A thing is in exactly when the label surely takes it, and out exactly when it can't.
+  claim (result == :yes)
+    == takes(@board, Evidence { findings: @findings, standard: :sure }, thing, bag)
+  claim (result == :no)
+    != takes(@board, Evidence { findings: @findings, standard: :not_false }, thing, bag)
+
   @findings[Question { thing, bag }.index()].verdict
 }
 

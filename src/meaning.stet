@@ -2,9 +2,34 @@
 // rightly. It's written from the cards' words, and none of it runs.
 part of board
 
+// Every verdict on the board is justified by its bag's label.
+pub spec fn is_justified(board: Board, findings: [Finding]) -> Bool {
+  findings.size == board.labels.size * max_things and every bag: Bag {
+    every thing: Thing {
+      if bag < board.labels.size { has_its_reason(board, findings, thing, bag) }
+    }
+  }
+}
+
+pub spec fn has_its_reason(board: Board, findings: [Finding], thing: Thing, bag: Bag) -> Bool {
+  Finding { verdict, step } = findings.get(Question { thing, bag }.index()) else return false
+  step >= 0 and match verdict {
+    // It rests wholly on earlier steps, so it never assumes itself.
+    :yes => takes(board, Evidence { findings, standard: :settled_before(step) }, thing, bag)
+
+    // The label leaves it out, even if all that isn't yet ruled out goes its way.
+    :no => not takes(board, Evidence { findings, standard: :not_closed_by(step) }, thing, bag)
+
+    // The label could still take it, without assuming that it does, but doesn't surely take it.
+    :unsettled => takes(board, Evidence { findings, standard: :open_at(step) }, thing, bag)
+      and not takes(board, Evidence { findings, standard: :sure }, thing, bag)
+  }
+}
+
 // Which findings may be used as grounds for putting a thing in a bag.
 pub spec type Standard =
   | sure                 // any yes or no
+  | not_false            // that, or anything unsettled
   | settled_before(Int)  // a yes or a no from an earlier step
   | not_closed_by(Int)   // all that this step hasn't ruled out
   | open_at(Int)         // all that isn't false, apart from assuming an "in" that comes later
@@ -60,6 +85,7 @@ spec fn Evidence.allows(self, need: Condition) -> Bool {
   holds = logic.holds(need, @findings)
   match @standard {
     :sure => holds
+    :not_false => not logic.is_false(need, @findings)
     :settled_before(step) => holds and logic.step_of(need, @findings) < step
     :not_closed_by(step) => not logic.closes(need, @findings, step)
     :open_at(step) => not logic.is_false(need, @findings)
@@ -70,5 +96,29 @@ spec fn Evidence.allows(self, need: Condition) -> Bool {
 spec fn Evidence.meets(self, rule: Rule) -> Bool {
   any way in rule.ways {
     every need in way.conditions { @allows(need) }
+  }
+}
+
+// Each rule says just what its bag's label does.
+spec fn are_rules_of(board: Board, rules: [Rule]) -> Bool {
+  rules.size == board.labels.size * max_things and every bag: Bag {
+    every thing: Thing {
+      if bag < board.labels.size {
+        every seen: Evidence {
+          seen.meets(rules[Question { thing, bag }.index()]) == takes(board, seen, thing, bag)
+        }
+      }
+    }
+  }
+}
+
+// So findings are right for the rules exactly when they're justified by the labels.
+proof fn rules_stand_for_labels(board: Board, rules: [Rule], findings: [Finding]) {
+  require are_rules_of(board, rules)
+  claim logic.is_right(rules, findings) == is_justified(board, findings)
+
+  prove every index in 0..rules.size {
+    question = Question.from_index(index)
+    question.index() == index and question.bag < board.labels.size
   }
 }
