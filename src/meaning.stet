@@ -122,3 +122,41 @@ proof fn rules_stand_for_labels(board: Board, rules: [Rule], findings: [Finding]
     question.index() == index and question.bag < board.labels.size
   }
 }
+
+// However else a board were examined, any verdicts that its labels justify would be these.
+pub proof fn no_other_answer(contents: Contents, other: [Finding], thing: Thing, bag: Bag) {
+  require is_justified(contents.board, other), bag < contents.board.labels.size
+  claim other[Question { thing, bag }.index()].verdict == contents.verdict(thing, bag)
+
+  rules_stand_for_labels(contents.board, contents.rules, other)
+  logic.order_never_matters(contents.rules, contents.findings, other)
+}
+
+// The rest are things that must never happen to a player, stated without `takes`.
+
+// Nothing turns up in a bag that has no label, and no bag holds one that isn't in the game.
+pub proof fn nothing_comes_from_nowhere(contents: Contents, thing: Thing, bag: Bag) {
+  require bag < contents.board.labels.size
+  claim if contents.board.labels[bag] is none { contents.verdict(thing, bag) == :no }
+  claim if thing is :bag(other) and other >= contents.board.labels.size {
+    contents.verdict(thing, bag) == :no
+  }
+}
+
+// Two players can't fill their bags, or tangle them, just by copying each other.
+pub proof fn copycats_stay_empty(contents: Contents, thing: Thing, a: Bag, b: Bag) {
+  require copies(contents.board, a, b), copies(contents.board, b, a)
+  claim contents.verdict(thing, a) == :no
+}
+
+spec fn copies(board: Board, bag: Bag, from: Bag) -> Bool {
+  board.labels.get(bag) is some(some(label)) and label.card == :inside and label.named == [from]
+}
+
+// No rival's label can take a red thing out of "everything red", or put anything else in it.
+pub proof fn plain_facts_stand(contents: Contents, thing: Thing, bag: Bag, color: Color) {
+  require contents.board.labels.get(bag) is some(some(label)) and label.card == :colored(color)
+  require is_in_play(thing, contents.board.labels.size)
+  claim contents.verdict(thing, bag)
+    == if color_of(thing) == color { Verdict.yes } else { Verdict.no }
+}
