@@ -20,7 +20,7 @@ pub fn Question.from_index(index: Int) -> Question {
 // A board's rules and findings, both by `Question.index`.
 pub type Contents {
   pub readonly board: Board,
-  pub readonly rules: List<Rule>,
+  rules: List<Rule>,
   pub readonly findings: List<Finding>,
 }
   claim logic.is_right(@rules, @findings)
@@ -58,6 +58,25 @@ pub fn Contents.verdict(self, thing: Thing, bag: Bag) -> Verdict {
     != takes(@board, Evidence { findings: @findings, standard: :not_false }, thing, bag)
 
   @findings[Question { thing, bag }.index()].verdict
+}
+
+// Returns the facts that account for a verdict.
+pub fn Contents.grounds(self, thing: Thing, bag: Bag) -> List<Condition> {
+  // They're enough to decide the label, whatever else were so. With all of them it would take the
+  // thing, or for a no, with none of them it wouldn't.
+  claim every seen: Evidence {
+    if @verdict(thing, bag) != :no and every need in result { seen.allows(need) } {
+      takes(@board, seen, thing, bag)
+    }
+  }
+
+  claim every seen: Evidence {
+    if @verdict(thing, bag) == :no and every need in result { not seen.allows(need) } {
+      not takes(@board, seen, thing, bag)
+    }
+  }
+
+  logic.grounds(@rules, @findings, Question { thing, bag }.index())
 }
 
 // Returns the things about which the bag has this verdict.

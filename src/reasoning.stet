@@ -43,7 +43,7 @@ fn argument(contents: Contents, asked: Question) -> List<Line> {
     done += 1
     Question { thing, bag } = Question.from_index(index)
     logic.Finding { verdict, step } = contents.findings[index]
-    grounds = logic.grounds(contents.rules, contents.findings, index)
+    grounds = contents.grounds(thing, bag)
     if verdict == :unsettled {
       queue.push_unique(logic.lead(contents.findings, grounds).question)
     } else {
