@@ -1,5 +1,6 @@
 import random
 import ./helpers { Players, names, stacked }
+import ./things { bags_of }
 
 const duel: List<Card> = [
   :outside,
@@ -14,10 +15,10 @@ const duel: List<Card> = [
   :all_bags,
 ]
 
-fn scores(game: Game) -> List<Int> { game.players.map(player => player.score) }
+fn scores(game: Game) -> List<Int> { game.position.players.map(player => player.score) }
 
 fn pass_turn(edit game: Game) -> Seat {
-  seat = game.mover() else panic("the game is on")
+  seat = game.position.mover() else panic("the game is on")
   game.pass(seat)
   seat
 }
@@ -51,16 +52,16 @@ test "each foul is named" {
 test "everyone moves once a round, and last equally often" {
   count: Players = each(2..=4)
   var game = stacked(count, []), order = List<Seat>()
-  while not game.is_over() { order.push(pass_turn(edit game)) }
+  while not game.position.is_over() { order.push(pass_turn(edit game)) }
 
   rounds = order.chunks(count).map(round => copy round)
-  expect rounds.size == game.round_count()
+  expect rounds.size == game.position.round_count()
   expect rounds.all(round => round.sorted() == List.filled_by(count, seat => Seat(seat)))
   for seat in 0..count {
     expect rounds.count(round => round.last() == seat) * count == rounds.size
   }
 
-  expect game.leaders() == names(count)
+  expect game.position.leaders() == names(count)
   expect game.pass(0) fails :game_over
 }
 
@@ -72,18 +73,18 @@ test "a player who leaves stops scoring, loses their turns and can't win" {
   game.pass(1)
   game.pass(2)
   game.leave(0)
-  expect game.rounds_scored == 2
+  expect game.position.rounds_scored == 2
   expect scores(game) == [18, 0, 0]
 
-  while not game.is_over() { expect pass_turn(edit game) != 0 }
-  expect game.leaders() == ["bob", "cy"]
+  while not game.position.is_over() { expect pass_turn(edit game) != 0 }
+  expect game.position.leaders() == ["bob", "cy"]
 }
 
 test "the last player left wins at once" {
   var game = stacked(2, duel)
   game.leave(each(0, 1))
-  expect game.is_over()
-  expect game.leaders().size == 1
+  expect game.position.is_over()
+  expect game.position.leaders().size == 1
 }
 
 test "no card is lost or made in a game of random moves" {
@@ -91,10 +92,10 @@ test "no card is lost or made in a game of random moves" {
   rng.shuffle(edit deck)
   count = rng.between(2, 4)
   var game = Game(names(count), deck)
-  while game.mover() is some(seat) {
+  while game.position.mover() is some(seat) {
     slot = rng.below(hand_size)
-    rivals = game.board.bags().filter(bag => owner(bag) != seat)
-    named = rng.sample(rivals, game.players[seat].hand[slot].blank_count())
+    rivals = game.position.board.bags().filter(bag => owner(bag) != seat)
+    named = rng.sample(rivals, game.hand(seat)[slot].blank_count())
     match rng.below(30) {
       0 => game.leave(rng.below(count))
       1..=4 => game.pass(seat)
@@ -102,13 +103,13 @@ test "no card is lost or made in a game of random moves" {
     }
 
     everywhere = game.deck
-      + game.players.flat_map(player => player.hand)
-      + game.board.labels.filter_map(label => label?.card)
+      + game.hands.flat_map(hand => hand)
+      + game.position.board.labels.filter_map(label => label?.card)
     expect everywhere.size == deck.size
     for card in deck {
       expect everywhere.count(other => other == card) == deck.count(other => other == card)
     }
 
-    expect game.players.all(player => player.hand.size == hand_size)
+    expect game.hands.all(hand => hand.size == hand_size)
   }
 }

@@ -5,8 +5,9 @@ import shared_state { SharedState, Table, Tx, Visitor }
 import tasks
 import ./cards
 import ./command { Command, Name, Refused }
-import ./game { Foul, Game, Move, min_players }
+import ./game { Foul, Game, Move }
 import ./help
+import ./position { min_players }
 import ./reasoning
 import ./things { Seat, max_players }
 import ./view
@@ -28,7 +29,7 @@ data Member { client: Int, name: Name, seat: Seat? = none }
 // A finished game stays until the next one starts, so that players can still ask about it.
 data Room { members: List<Member> = [], game: Game? = none, turn_began: MonotonicTime }
 
-fn Room.is_playing(self) -> Bool { @game is some(game) and not game.is_over() }
+fn Room.is_playing(self) -> Bool { @game is some(game) and not game.position.is_over() }
 
 // A room exists only while it has a member, so the listener's limit on clients bounds both tables.
 pub type Hall {
@@ -61,21 +62,21 @@ pub fn Hall.run(edit self, edit tx: Tx, client: Int, command: Command) {
     :join(name, room) => @join(edit tx, client, name, room)
     :start => @start(edit tx, @room_of(client))
     :look => {
-      game = @game_of(client)
-      @tell(edit tx, client, view.whole_board(game) + view.status(game))
+      position = @game_of(client).position
+      @tell(edit tx, client, view.whole_board(position) + view.status(position))
     }
-    :hand => @tell(edit tx, client, view.hand(@game_of(client), @seat_of(client)))
+    :hand => @show_hand(edit tx, client)
     :play(move) => @play(edit tx, client, move)
     :preview(move) => {
       game = @game_of(client)
       seat = @seat_of(client)
       after = game.preview(seat, move) catch foul { fail refusal(game, foul) }
-      @tell(edit tx, client, view.preview(game, after, move.bag))
+      @tell(edit tx, client, view.preview(game.position, after, move.bag))
     }
     :pass => @pass(edit tx, client)
     :skip => @skip(edit tx, client)
     :why(question) => {
-      board = @game_of(client).board
+      board = @game_of(client).position.board
       for thing in [question.thing, :bag(question.bag)] {
         if not board.has(thing) {
           fail Refused { reason: "This game has no bag {thing.name()}." }
@@ -149,10 +150,11 @@ fn Hall.leave(edit self, edit tx: Tx, client: Int, room_name: Name) {
   if room.members.is_empty() { return @rooms.remove(room_name) }
   @tell_room(edit tx, room_name, "{leaver.name} left.\n")
 
-  if @rooms.at(room_name).game is some(before) and not before.is_over() {
+  if @rooms.at(room_name).game is some(before) and not before.position.is_over() {
     var game = copy before
     game.leave(leaver.seat else panic("nobody joins during a game"))
-    if game.mover() == before.mover() and game.rounds_scored == before.rounds_scored {
+    if game.position.mover() == before.position.mover()
+        and game.position.rounds_scored == before.position.rounds_scored {
       @rooms.at_to_edit(room_name).game = game
     } else {
       @end_turn(edit tx, room_name, game, "")
@@ -176,9 +178,7 @@ fn Hall.start(edit self, edit tx: Tx, room_name: Name) {
   room.game = game
   @tell_room(edit tx, room_name, "The game begins.\n")
   for member in copy @rooms.at(room_name).members {
-    if member.seat is some(seat) and seat != game.mover() {
-      @tell(edit tx, member.client, view.hand(game, seat))
-    }
+    if member.seat != game.position.mover() { @show_hand(edit tx, member.client) }
   }
 
   @begin_turn(edit tx, room_name, game)
@@ -193,9 +193,9 @@ fn shuffled_deck() -> List<cards.Card> {
 fn Hall.play(edit self, edit tx: Tx, client: Int, move: Move) {
   var game = @game_of(client)
   seat = @seat_of(client)
-  before = game.board
+  before = game.position.board
   game.play(seat, move) catch foul { fail refusal(game, foul) }
-  @end_turn(edit tx, @room_of(client), game, view.new_label(before, game, move.bag))
+  @end_turn(edit tx, @room_of(client), game, view.new_label(before, game.position, move.bag))
 }
 
 fn Hall.pass(edit self, edit tx: Tx, client: Int) {
@@ -206,15 +206,15 @@ fn Hall.pass(edit self, edit tx: Tx, client: Int) {
     edit tx,
     @room_of(client),
     game,
-    "{game.players[seat].name} passes, and draws a new hand.\n",
+    "{game.position.players[seat].name} passes, and draws a new hand.\n",
   )
 }
 
 fn Hall.skip(edit self, edit tx: Tx, client: Int) {
   var game = @game_of(client)
   room_name = @room_of(client)
-  mover = game.mover() else fail refusal(game, :game_over)
-  name = game.players[mover].name
+  mover = game.position.mover() else fail refusal(game, :game_over)
+  name = game.position.players[mover].name
   if Clock.monotonic() - @rooms.at(room_name).turn_began < 1m * thinking_minutes {
     fail Refused { reason: "{name} gets {thinking_minutes} minutes to think." }
   }
@@ -223,12 +223,12 @@ fn Hall.skip(edit self, edit tx: Tx, client: Int) {
   @end_turn(edit tx, room_name, game, "{name} is skipped, and draws a new hand.\n")
 }
 
-fn refusal(game: Game, foul: Foul) -> Refused { Refused { reason: view.foul(game, foul) } }
+fn refusal(game: Game, foul: Foul) -> Refused { Refused { reason: view.foul(game.position, foul) } }
 
 // Keeps the game as it is after a turn, and tells the room what happened.
 fn Hall.end_turn(edit self, edit tx: Tx, room_name: Name, game: Game, news: Str) {
   before = replace(edit @rooms.at_to_edit(room_name).game, game) else panic("a turn is in a game")
-  @tell_room(edit tx, room_name, "{news}{view.scoring(before, game)}")
+  @tell_room(edit tx, room_name, "{news}{view.scoring(before.position, game.position)}")
   @begin_turn(edit tx, room_name, game)
 }
 
@@ -236,14 +236,19 @@ fn Hall.end_turn(edit self, edit tx: Tx, room_name: Name, game: Game, news: Str)
 fn Hall.begin_turn(edit self, edit tx: Tx, room_name: Name, game: Game) {
   @rooms.at_to_edit(room_name).turn_began = Clock.monotonic()
   for member in copy @rooms.at(room_name).members {
-    text = if game.mover() is some(seat) and member.seat == seat {
-      "\n{view.whole_board(game)}{view.hand(game, seat)}{view.status(game)}"
-    } else {
-      view.status(game)
+    if game.position.mover() is some(seat) and member.seat == seat {
+      @tell(edit tx, member.client, "\n{view.whole_board(game.position)}")
+      @show_hand(edit tx, member.client) catch _ { panic("the mover has a game and a seat") }
     }
 
-    @tell(edit tx, member.client, text)
+    @tell(edit tx, member.client, view.status(game.position))
   }
+}
+
+fn Hall.show_hand(edit self, edit tx: Tx, client: Int) {
+  game = @game_of(client)
+  seat = @seat_of(client)
+  @tell(edit tx, client, view.hand(seat, game.hand(seat)))
 }
 
 // This is woken whenever the client's outbox grows.

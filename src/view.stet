@@ -1,18 +1,21 @@
-// What players are shown of a game. Only `hand` shows anything that's private.
+// What players are shown of a game. Nothing here is given a Game, so it can't read a rival's hand
+// or the deck.
 import unicode/wrapping
 import ./board { Board, Contents }
-import ./game { Foul, Game, income }
+import ./cards { Card }
+import ./game { Foul }
+import ./position { Position, income }
 import ./things { Bag, Seat, Thing, bags_of, letter, owner }
 
 const screen_width = 78
 
-pub fn whole_board(game: Game) -> Text {
-  contents = game.board.work_out()
+pub fn whole_board(position: Position) -> Text {
+  contents = position.board.work_out()
   var text = ""
-  for seat, player in game.players {
+  for seat, player in position.players {
     outlook = if player.has_left {
       " (left)"
-    } else if game.is_over() {
+    } else if position.is_over() {
       ""
     } else {
       ", {signed(income(contents, seat))} a round as things stand"
@@ -41,23 +44,24 @@ fn listing(heading: Str, items: [Thing]) -> Text {
   paragraph("{heading}: {(shown + bags).join(", ")}", 14)
 }
 
-pub fn hand(game: Game, seat: Seat) -> Text {
+pub fn hand(seat: Seat, held: [Card]) -> Text {
   var text = "Your cards, for your bags {bags_of(seat).map(letter).join(", ")}:\n"
-  for slot, card in game.players[seat].hand { text.add("  {slot + 1}. {card.phrase()}\n") }
+  for slot, card in held { text.add("  {slot + 1}. {card.phrase()}\n") }
   text
 }
 
 // Announces a bag's new label, and what that did to every bag's worth.
-pub fn new_label(before: Board, game: Game, labeled: Bag) -> Text {
-  label = game.board.labels[labeled] else panic("the bag was just labeled")
-  var text = "{game.players[owner(labeled)].name} labels {letter(labeled)} \"{label.phrase()}\".\n"
+pub fn new_label(before: Board, position: Position, labeled: Bag) -> Text {
+  label = position.board.labels[labeled] else panic("the bag was just labeled")
+  var text =
+    "{position.players[owner(labeled)].name} labels {letter(labeled)} \"{label.phrase()}\".\n"
   was = before.work_out()
-  now = game.board.work_out()
+  now = position.board.work_out()
   for bag in changed_bags(was, now, labeled) {
     unsettled = now.list(bag, :unsettled).size
     tangle = if unsettled == 0 { "" } else { ", with {unsettled} unsettled" }
     text.add(
-      "  {game.players[owner(bag)].name}'s {letter(bag)} {shift(was.worth(bag), now.worth(bag))}{tangle}.\n"
+      "  {position.players[owner(bag)].name}'s {letter(bag)} {shift(was.worth(bag), now.worth(bag))}{tangle}.\n"
     )
   }
 
@@ -65,12 +69,12 @@ pub fn new_label(before: Board, game: Game, labeled: Bag) -> Text {
 }
 
 // Shows what a move would do, without making it.
-pub fn preview(game: Game, after: Board, labeled: Bag) -> Text {
-  was = game.board.work_out()
+pub fn preview(position: Position, after: Board, labeled: Bag) -> Text {
+  was = position.board.work_out()
   now = after.work_out()
   var text = "If you played that:\n"
   for bag in changed_bags(was, now, labeled) { text.add(one_bag(now, bag)) }
-  for seat, player in game.players {
+  for seat, player in position.players {
     if not player.has_left {
       text.add("{player.name}'s total a round {shift(income(was, seat), income(now, seat))}.\n")
     }
@@ -91,7 +95,7 @@ fn shift(was: Int, now: Int) -> Text {
 }
 
 // Reports the round that was scored between two states of a game, if there was one.
-pub fn scoring(before: Game, after: Game) -> Text {
+pub fn scoring(before: Position, after: Position) -> Text {
   if after.rounds_scored == before.rounds_scored { return "" }
   var text = "Round {after.rounds_scored} is scored.\n"
   for seat, player in after.players {
@@ -103,10 +107,10 @@ pub fn scoring(before: Game, after: Game) -> Text {
   text
 }
 
-pub fn foul(game: Game, reason: Foul) -> Text {
+pub fn foul(position: Position, reason: Foul) -> Text {
   match reason {
     :game_over => "The game is over. Type start to play again."
-    :out_of_turn(seat) => "It's {game.players[seat].name}'s turn."
+    :out_of_turn(seat) => "It's {position.players[seat].name}'s turn."
     :not_your_bag(bag) => "{letter(bag)} isn't your bag."
     :not_a_rivals_bag(bag) => "A blank needs a rival's bag, and {letter(bag)} isn't one."
     :wrong_blanks(card) => "\"{card.phrase()}\" has {card.blank_count().with_noun("blank")}. After your own bag, name a rival's for each."
@@ -114,15 +118,15 @@ pub fn foul(game: Game, reason: Foul) -> Text {
 }
 
 // Says whose turn it is, or who won.
-pub fn status(game: Game) -> Text {
-  if game.mover() is some(seat) {
-    round = "Round {game.rounds_scored + 1} of {game.round_count()}"
-    return "{round}: it's {game.players[seat].name}'s turn.\n"
+pub fn status(position: Position) -> Text {
+  if position.mover() is some(seat) {
+    round = "Round {position.rounds_scored + 1} of {position.round_count()}"
+    return "{round}: it's {position.players[seat].name}'s turn.\n"
   }
 
-  result = match game.leaders() {
+  result = match position.leaders() {
     [winner] => "{winner} wins"
-    else => "{game.leaders().join(" and ")} share the win"
+    else => "{position.leaders().join(" and ")} share the win"
   }
 
   "The game is over: {result}! Type start to play again.\n"

@@ -5,7 +5,7 @@ test "the board shows each label, what it collects and what that's worth" {
   var game = stacked(2, [:outside, :inside, :inside, :inside, :inside, :non_self_holders])
   game.play(0, Move { slot: 0, bag: 1, named: [3] })
   game.play(1, Move { slot: 0, bag: 3 })
-  expect whole_board(game) == """
+  expect whole_board(game.position) == """
     ann: 7 points, +7 a round as things stand
       A (red)   no label
       B (green) "everything not in D" +7
@@ -20,7 +20,7 @@ test "the board shows each label, what it collects and what that's worth" {
       F (blue)  no label
 
     """
-  expect status(game) == "Round 2 of 6: it's bob's turn.\n"
+  expect status(game.position) == "Round 2 of 6: it's bob's turn.\n"
 }
 
 test "a long list is wrapped" {
@@ -35,7 +35,7 @@ test "a label that tangles a rival is previewed, announced and scored" {
   var game = stacked(2, [:outside, :inside, :inside, :inside, :inside, :inside])
   game.play(0, Move { slot: 0, bag: 0, named: [3] })
   move = Move { slot: 0, bag: 3, named: [0] }
-  expect preview(game, game.preview(1, move), 3) == """
+  expect preview(game.position, game.preview(1, move), 3) == """
     If you played that:
       A (red)   "everything not in D" -15
                   unsettled: all the trinkets, A, B, C, D, E, F
@@ -46,9 +46,9 @@ test "a label that tangles a rival is previewed, announced and scored" {
 
     """
 
-  before = copy game
+  before = copy game.position
   game.play(1, move)
-  expect new_label(before.board, game, 3) + scoring(before, game) == """
+  expect new_label(before.board, game.position, 3) + scoring(before, game.position) == """
     bob labels D "everything in A".
       ann's A goes from +21 to -15, with 15 unsettled.
       bob's D goes from +0 to -15, with 15 unsettled.
