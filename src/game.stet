@@ -1,7 +1,7 @@
 // One game, and the moves that can be made in it. Only this module can read the hands and the deck.
 import ./board { Board }
 import ./cards { Card, Label }
-import ./position { Position, are_scores_due }
+import ./position { Position, are_scores_due, is_after_leaving, is_after_turn }
 import ./things { Bag, Seat, owner }
 
 pub const hand_size = 5
@@ -75,6 +75,7 @@ pub fn Game.play(edit self, seat: Seat, move: Move) fails Foul {
     if other != seat { @hands[other] == (old self).hands[other] }
   }
 
+  claim if succeeds { is_after_turn(old @position, @position) }
   claim are_scores_due(old @position, @position)
 
   @check_turn(seat)
@@ -82,7 +83,7 @@ pub fn Game.play(edit self, seat: Seat, move: Move) fails Foul {
   if @position.board.labels[move.bag] is some(covered) { @deck.push(covered.card) }
   @hands[seat][move.slot] = @deck.remove(0)
   @position.relabel(after)
-  @position.finish_turn(seat)
+  @position.finish_turn()
 }
 
 // Leaves the labels alone, and trades the whole hand for a new one.
@@ -90,6 +91,7 @@ pub fn Game.pass(edit self, seat: Seat) fails Foul {
   claim succeeds == ((old @position).mover() == seat)
   claim if fails { identical(self, old self) }
   claim @position.board == old @position.board
+  claim if succeeds { is_after_turn(old @position, @position) }
   claim are_scores_due(old @position, @position)
 
   @check_turn(seat)
@@ -98,7 +100,7 @@ pub fn Game.pass(edit self, seat: Seat) fails Foul {
     card = @deck.remove(0)
   }
 
-  @position.finish_turn(seat)
+  @position.finish_turn()
 }
 
 pub fn Game.leave(edit self, seat: Seat) {
@@ -107,6 +109,7 @@ pub fn Game.leave(edit self, seat: Seat) {
   }
 
   claim @position.board == old @position.board
+  claim is_after_leaving(old @position, @position, seat)
   claim are_scores_due(old @position, @position)
 
   @position.leave(seat)
