@@ -81,6 +81,14 @@ pub fn Contents.grounds(self, thing: Thing, bag: Bag) -> List<Condition> {
 
 // Returns the things about which the bag has this verdict.
 pub fn Contents.list(self, bag: Bag, verdict: Verdict) -> List<Thing> {
+  claim every thing: Thing {
+    if is_in_play(thing, @board.labels.size) {
+      result.has(thing) == (@verdict(thing, bag) == verdict)
+    } else {
+      not result.has(thing)
+    }
+  }
+
   @board.things().filter(thing => @verdict(thing, bag) == verdict)
 }
 
@@ -104,7 +112,13 @@ pub table points(thing: Thing, verdict: Verdict) -> Int {
 
 pub fn Board.bags(self) -> List<Bag> { List.filled_by(@labels.size, bag => Bag(bag)) }
 
-pub fn Board.things(self) -> List<Thing> { things.in_play(@labels.size) }
+pub fn Board.things(self) -> List<Thing> {
+  claim every thing: Thing {
+    result.count_of(thing) == Int(is_in_play(thing, @labels.size))
+  }
+
+  things.in_play(@labels.size)
+}
 
 pub fn Board.has(self, thing: Thing) -> Bool { thing is not :bag(bag) or bag < @labels.size }
 

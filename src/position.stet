@@ -109,6 +109,17 @@ fn after_round(take players: List<Player>, take board: Board, earlier: Size) -> 
 
 // Returns the players who are still here and have the best score.
 pub fn Position.leaders(self) -> List<Text> {
+  claim every player in @players {
+    if is_winner(player, @players) { result.has(player.name) }
+  }
+
+  claim every name in result {
+    any player in @players { player.name == name and is_winner(player, @players) }
+  }
+
+  // Somebody always wins.
+  claim result.size >= 1
+
   present = @players.filter(player => not player.has_left)
   present
     .filter(player => present.all(other => other.score <= player.score))

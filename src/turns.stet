@@ -86,6 +86,11 @@ pub spec fn are_scores_due(before: Position, after: Position) -> Bool {
   }
 }
 
+// They're still here, and nobody who is has a better score.
+spec fn is_winner(player: Player, players: [Player]) -> Bool {
+  not player.has_left and every rival in players { rival.has_left or rival.score <= player.score }
+}
+
 // Those who wait are all here and in order, and nobody who is here is left out after the first.
 spec fn is_queue(waiting: [Seat], players: [Player], round: Int) -> Bool {
   (every seat in waiting { is_here(seat, players) })
