@@ -40,6 +40,8 @@ pub fn Game.hand(self, seat: Seat) -> [Card] { @hands[seat] }
 
 // Returns the board as it would be after this move, whoever's turn it is.
 pub fn Game.preview(self, seat: Seat, move: Move) -> Board fails Foul {
+  claim succeeds == is_allowed(self, seat, move)
+
   card = @hands[seat][move.slot]
   if owner(move.bag) != seat { fail Foul.not_your_bag(move.bag) }
   if move.named.size != card.blank_count() { fail Foul.wrong_blanks(card) }
@@ -58,6 +60,12 @@ pub fn Game.play(edit self, seat: Seat, move: Move) fails Foul {
   claim succeeds == is_fair(old self, seat, move)
   claim if fails { identical(self, old self) }
 
+  // A play does just what trying it showed, and on your turn they're refused for the same reason.
+  claim if succeeds { @position.board == (old self).preview(seat, move) }
+  claim if (old @position).mover() == seat and (old self).preview(seat, move) fails foul {
+    fails foul
+  }
+
   // The card that was in the hand goes on the bag, and no other label or hand changes.
   claim if succeeds {
     @position.board.labels[move.bag] is some(label)
@@ -71,10 +79,7 @@ pub fn Game.play(edit self, seat: Seat, move: Move) fails Foul {
     }
   }
 
-  claim every other in 0..@hands.size {
-    if other != seat { @hands[other] == (old self).hands[other] }
-  }
-
+  claim keeps_other_hands(old self, self, seat)
   claim if succeeds { is_after_turn(old @position, @position) }
   claim are_scores_due(old @position, @position)
 
@@ -91,6 +96,7 @@ pub fn Game.pass(edit self, seat: Seat) fails Foul {
   claim succeeds == ((old @position).mover() == seat)
   claim if fails { identical(self, old self) }
   claim @position.board == old @position.board
+  claim keeps_other_hands(old self, self, seat)
   claim if succeeds { is_after_turn(old @position, @position) }
   claim are_scores_due(old @position, @position)
 
@@ -109,6 +115,7 @@ pub fn Game.leave(edit self, seat: Seat) {
   }
 
   claim @position.board == old @position.board
+  claim @hands == old @hands and @deck == old @deck
   claim is_after_leaving(old @position, @position, seat)
   claim are_scores_due(old @position, @position)
 
@@ -120,10 +127,19 @@ fn Game.check_turn(self, seat: Seat) fails Foul {
   if mover != seat { fail Foul.out_of_turn(mover) }
 }
 
-// It's the player's turn and their own bag, and each of the card's blanks names a rival's bag.
+spec fn keeps_other_hands(before: Game, after: Game, seat: Seat) -> Bool {
+  after.hands.size == before.hands.size and every other in 0..after.hands.size {
+    if other != seat { after.hands[other] == before.hands[other] }
+  }
+}
+
 spec fn is_fair(game: Game, seat: Seat, move: Move) -> Bool {
-  game.position.mover() == seat
-    and 3 * seat <= move.bag < 3 * seat + 3
+  game.position.mover() == seat and is_allowed(game, seat, move)
+}
+
+// It's the player's own bag, and each of the card's blanks names a rival's bag.
+spec fn is_allowed(game: Game, seat: Seat, move: Move) -> Bool {
+  3 * seat <= move.bag < 3 * seat + 3
     and move.named.size == game.hands[seat][move.slot].blank_count()
     and every named in move.named {
       named < 3 * game.position.players.size and not (3 * seat <= named < 3 * seat + 3)
