@@ -15,6 +15,12 @@ pub type Game {
   deck: List<Card>,         // with its top card first
 }
   claim @hands.size == @position.players.size
+  claim every hand in @hands { hand.size == hand_size }
+
+  // No card is ever lost or made.
+  claim every method {
+    every card: Card { copies(self, card) == copies(old self, card) }
+  }
 
 // Put the card in `slot` on `bag`, with `named` in its blanks.
 pub data Move { slot: Slot, bag: Bag, named: List<Bag> = [] }
@@ -28,6 +34,9 @@ pub type Foul =
 
 // Deals from the top of a full deck, which the caller has shuffled.
 pub fn Game.new(names: [Text], deck: [Card]) -> Game {
+  claim result.position == Position(names)
+  claim every card: Card { copies(result, card) == deck.count_of(card) }
+
   Game {
     position: Position(names),
     hands: List.filled_by(names.size, seat => copy deck[seat * hand_size..(seat + 1) * hand_size]),
@@ -80,6 +89,14 @@ pub fn Game.play(edit self, seat: Seat, move: Move) fails Foul {
   }
 
   claim keeps_other_hands(old self, self, seat)
+
+  // The player keeps their other cards and draws the top one. A covered label goes under the deck.
+  claim if succeeds {
+    covered = (old @position).board.labels[move.bag]
+    pile = if covered is some(label) { old @deck + [label.card] } else { old @deck }
+    @hands[seat] == (old @hands)[seat].with_item_at(move.slot, pile[0]) and @deck == pile[1..]
+  }
+
   claim if succeeds { is_after_turn(old @position, @position) }
   claim are_scores_due(old @position, @position)
 
@@ -97,11 +114,19 @@ pub fn Game.pass(edit self, seat: Seat) fails Foul {
   claim if fails { identical(self, old self) }
   claim @position.board == old @position.board
   claim keeps_other_hands(old self, self, seat)
+
+  // The old hand goes under the deck, and the new one comes off the top.
+  claim if succeeds { @hands[seat] + @deck == old @deck + (old @hands)[seat] }
+
   claim if succeeds { is_after_turn(old @position, @position) }
   claim are_scores_due(old @position, @position)
 
   @check_turn(seat)
-  for edit card in @hands[seat] {
+  spec pile = @deck + @hands[seat]
+  spec deck_size = @deck.size
+  for slot, edit card in @hands[seat] {
+    invariant @hands[seat][..slot] == pile[..slot] and @deck == pile[slot..slot + deck_size]
+
     @deck.push(card)
     card = @deck.remove(0)
   }
@@ -125,6 +150,13 @@ pub fn Game.leave(edit self, seat: Seat) {
 fn Game.check_turn(self, seat: Seat) fails Foul {
   mover = @position.mover() else fail Foul.game_over
   if mover != seat { fail Foul.out_of_turn(mover) }
+}
+
+// How many of this card there are in the deck, in the hands and on the bags.
+spec fn copies(game: Game, card: Card) -> Int {
+  game.deck.count_of(card)
+    + game.hands.sum(hand => hand.count_of(card))
+    + game.position.board.labels.count(label => label is some(on_bag) and on_bag.card == card)
 }
 
 spec fn keeps_other_hands(before: Game, after: Game, seat: Seat) -> Bool {
