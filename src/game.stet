@@ -51,16 +51,20 @@ pub fn Game.hand(self, seat: Seat) -> [Card] { @hands[seat] }
 pub fn Game.preview(self, seat: Seat, move: Move) -> Board fails Foul {
   claim succeeds == is_allowed(self, seat, move)
 
-  card = @hands[seat][move.slot]
+  with_card(@position.board, seat, @hands[seat][move.slot], move)
+}
+
+// This is given just the one card, so that no refusal can depend on any other.
+fn with_card(board: Board, seat: Seat, card: Card, move: Move) -> Board fails Foul {
   if owner(move.bag) != seat { fail Foul.not_your_bag(move.bag) }
   if move.named.size != card.blank_count() { fail Foul.wrong_blanks(card) }
 
   // A label that named its owner's bag would be one that no rival could answer.
   for named in move.named {
-    if owner(named) == seat or owner(named) >= @hands.size { fail Foul.not_a_rivals_bag(named) }
+    if owner(named) == seat or named >= board.labels.size { fail Foul.not_a_rivals_bag(named) }
   }
 
-  var after = copy @position.board
+  var after = copy board
   after.labels[move.bag] = Label { card, named: move.named }
   after
 }

@@ -7,6 +7,7 @@ import net
 import tasks
 import server/listener
 import ./hall { Shared }
+import ./privacy
 import ./talk
 
 data Options is cli.Cli {

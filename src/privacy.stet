@@ -1,0 +1,47 @@
+// Proves that nothing a game gives out depends on a card that's still hidden. Nothing calls this
+// code.
+import ./board { Board }
+import ./game { Foul, Game, Move }
+import ./position { Position }
+import ./things { Seat }
+
+// All that can be done to a game, apart from `Game.hand`. Add a case for each new method.
+pub type Action = preview(Move) | play(Move) | pass | leave
+
+// Every reply is made from one of these, from a Position, or from the reader's own hand.
+type Outcome = shown(Board) | moved(Position) | refused(Foul)
+
+inline fn outcome(take game: Game, seat: Seat, action: Action) -> Outcome fails nothing {
+  match action {
+    :preview(move) => return :shown(game.preview(seat, move) catch foul { return :refused(foul) })
+    :play(move) => game.play(seat, move) catch foul { return :refused(foul) }
+    :pass => game.pass(seat) catch foul { return :refused(foul) }
+    :leave => game.leave(seat)
+  }
+
+  :moved(game.position)
+}
+
+// In two games that look the same, an action has the same outcome, refusals included, whatever is
+// in their decks and hands. Only the one card that's being tried or played has to match.
+pub fn hidden_cards_change_nothing(a: Game, b: Game, seat: Seat, action: Action) -> ProofOnly<Bool>
+    fails nothing {
+  claim result
+
+  if a.position != b.position { return proof_only(true) }
+  if action is :preview(move) | :play(move) and a.hand(seat)[move.slot] != b.hand(seat)[move.slot] {
+    return proof_only(true)
+  }
+
+  in_a = outcome(a, seat, action)
+  in_b = outcome(b, seat, action)
+
+  // One kind of action at a time, or the search is long.
+  proof {
+    prove if action is :preview(_) { in_a == in_b }
+    prove if action is :leave { in_a == in_b }
+    prove if action is :pass { in_a == in_b }
+  }
+
+  proof_only(in_a == in_b)
+}
