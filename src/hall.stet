@@ -58,6 +58,10 @@ pub fn Hall.disconnect(edit self, edit tx: Tx, client: Int) {
 }
 
 pub fn Hall.run(edit self, edit tx: Tx, client: Int, command: Command) {
+  // A client plays and tries cards only from its own seat.
+  claim before Game.play(_, seat, _) { is_seat_of(client, seat) }
+  claim before Game.preview(_, seat, _) { is_seat_of(client, seat) }
+
   match command {
     :join(name, room) => @join(edit tx, client, name, room)
     :start => @start(edit tx, @room_of(client))
@@ -115,6 +119,11 @@ fn Hall.seat_of(self, client: Int) -> Seat {
   member = @rooms.at(@room_of(client)).members.first_where(member => member.client == client)
     else panic("a client is a member of its room")
   member.seat else fail Refused { reason: "You haven't been dealt in. Type: start" }
+}
+
+// Whether `seat_of` has given this seat for this client, earlier in the same call.
+spec fn is_seat_of(client: Int, seat: Seat) -> Bool {
+  any Hall.seat_of(_, asked) returned found { asked == client and found == seat }
 }
 
 fn Hall.join(edit self, edit tx: Tx, client: Int, name: Name, room_name: Name) {
@@ -199,6 +208,8 @@ fn Hall.play(edit self, edit tx: Tx, client: Int, move: Move) {
 }
 
 fn Hall.pass(edit self, edit tx: Tx, client: Int) {
+  claim before Game.pass(_, seat) { is_seat_of(client, seat) }
+
   var game = @game_of(client)
   seat = @seat_of(client)
   game.pass(seat) catch foul { fail refusal(game, foul) }
@@ -246,6 +257,10 @@ fn Hall.begin_turn(edit self, edit tx: Tx, room_name: Name, game: Game) {
 }
 
 fn Hall.show_hand(edit self, edit tx: Tx, client: Int) {
+  // It reads just the hand at this client's seat, and tells nobody else.
+  claim before Game.hand(_, seat) { is_seat_of(client, seat) }
+  claim before Hall.tell(_, _, told, _) { told == client }
+
   game = @game_of(client)
   seat = @seat_of(client)
   @tell(edit tx, client, view.hand(seat, game.hand(seat)))

@@ -6,9 +6,16 @@ import cli
 import net
 import tasks
 import server/listener
+import ./game
 import ./hall { Shared }
 import ./privacy
 import ./talk
+
+// Only these functions show a hand or take a turn, and their claims say for whom.
+claim never uses game.Game.hand except [hall.Hall.show_hand]
+claim never uses game.Game.play except [hall.Hall.run]
+claim never uses game.Game.preview except [hall.Hall.run]
+claim never uses game.Game.pass except [hall.Hall.pass, hall.Hall.skip]
 
 data Options is cli.Cli {
   listen: net.Address,  // where players connect
