@@ -1,9 +1,9 @@
-// Boards for tests.
+// Boards and games for tests.
 import random
 import ./board { Board }
 import ./cards { Card, Label }
-import ./game { Game }
-import ./things { Bag }
+import ./game { Game, Move, hand_size }
+import ./things { Bag, Seat, bags_of, owner }
 
 // Returns a board for two players, such as `labeled([("A", :inside, "D")])`.
 pub fn labeled(plays: [(Str, Card, Str)]) -> Board {
@@ -72,3 +72,11 @@ pub fn names(count: Players) -> List<Text> {
 
 // Deals these cards first, five to a player, and then a full deck.
 pub fn stacked(count: Players, top: [Card]) -> Game { Game(names(count), top + cards.full_deck()) }
+
+// Returns a move that this seat could make on its turn.
+pub fn any_move(edit rng: random.Rng, game: Game, seat: Seat) -> Move {
+  slot = rng.below(hand_size)
+  rivals = game.position.board.bags().filter(bag => owner(bag) != seat)
+  named = List.filled_by(game.hand(seat)[slot].blank_count(), _ => rivals[rng.below(rivals.size)])
+  Move { slot, bag: bags_of(seat)[rng.below(3)], named }
+}
