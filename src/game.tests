@@ -23,6 +23,37 @@ fn pass_turn(edit game: Game) -> Seat {
   seat
 }
 
+// Returns the game with each card in the deck and the hands drawn afresh, apart from one whole
+// hand. A card that's being played stays too, or if it's refused, keeps just its number of blanks.
+pub fn with_other_secrets(
+  edit rng: random.Rng,
+  real: Game,
+  viewer: Seat?,
+  played: Played?,
+) -> Game {
+  pack = cards.full_deck()
+  var game = copy real
+  for edit card in game.deck { card = pack[rng.below(pack.size)] }
+  for seat, edit hand in game.hands {
+    if viewer == seat { continue }
+    for slot, edit card in hand {
+      choices = if played is some(play) and play.seat == seat and play.slot == slot {
+        pack.filter(other => {
+          if play.is_refused { other.blank_count() == card.blank_count() } else { other == card }
+        })
+      } else {
+        pack
+      }
+
+      card = choices[rng.below(choices.size)]
+    }
+  }
+
+  game
+}
+
+pub data Played { seat: Seat, slot: Slot, is_refused: Bool }
+
 test "sure contents score at the end of each round, and unsettled ones cost" {
   var game = stacked(2, duel)
   game.play(0, Move { slot: 1, bag: 0 })

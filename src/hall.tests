@@ -1,0 +1,130 @@
+// Six clients type at random, in two rooms, and each line is checked against what it may do.
+import ./game { Played, with_other_secrets }
+import ./helpers { any_move }
+import ./things { Bag, letter }
+
+const client_count = 6
+
+// A line that a client types. With none, its connection drops, and it connects again.
+data Step { client: Int, line: Text? }
+
+// What came of a step. `heard` is what each client was sent, by its id.
+data Outcome { hall: Hall, is_refused: Bool, heard: Map<Int, Text> }
+
+// Does what talk.stet does with a line, on a draft of the hall.
+fn take_step(hall: Hall, step: Step) -> Outcome {
+  var draft = copy hall, tx = Tx.for_test(), is_refused = false
+  if step.line is some(line) {
+    draft.run(edit tx, step.client, command.parse(line)) catch refused {
+      draft = copy hall
+      draft.refuse(edit tx, step.client, refused)
+      is_refused = true
+    }
+  } else {
+    draft.disconnect(edit tx, step.client)
+    _ = draft.connect()
+  }
+
+  var heard = Map<Int, Text>()
+  for client in draft.clients.keys() { heard[client] = draft.take_outbox(client).text }
+  Outcome { hall: draft, is_refused, heard }
+}
+
+fn game_for(hall: Hall, client: Int) -> Game? {
+  hall.rooms.at(try hall.clients.get(client)?.room).game
+}
+
+fn name_of(client: Int) -> Text { "p{client}" }
+
+// This goes by the names that players see, and not by the seats that the hall keeps.
+fn seat_by_name(game: Game, client: Int) -> Seat? {
+  game.position.players.find_where(player => player.name == name_of(client)).map(seat => Seat(seat))
+}
+
+// The mover often types, and leaving is rare, so that games get to their end.
+fn any_step(edit rng: random.Rng, hall: Hall) -> Step {
+  clients = hall.clients.keys().sorted()
+  var client = clients[rng.below(clients.size)]
+  game = game_for(hall, client) else {
+    room = if rng.below(4) == 0 { "attic" } else { "main" }
+    lines = ["join {name_of(client)} {room}", "start", "hand", "look", "pass", "try 1 A"]
+    return Step { client, line: lines[if rng.below(2) == 0 { 0 } else { rng.below(lines.size) }] }
+  }
+
+  if game.position.mover() is some(mover) and rng.below(2) == 0 {
+    client = clients.first_where(other => name_of(other) == game.position.players[mover].name)
+      else panic("the game waits for someone who has gone")
+  }
+
+  // Some moves are another seat's, or have a blank too many.
+  own = seat_by_name(game, client) else 0
+  move = any_move(
+    edit rng,
+    game,
+    if rng.below(5) == 0 { rng.below(game.position.players.size) } else { own },
+  )
+  bags = [move.bag] + move.named + if rng.below(8) == 0 { [Bag(rng.below(12))] } else { [] }
+  words = "{move.slot + 1} {bags.map(letter).join(" ")}"
+  line: Text? = match rng.below(60) {
+    0 => none
+    1 => "leave"
+    2..=5 => "start"
+    6..=9 => "pass"
+    10..=13 => "skip"
+    14..=17 => "hand"
+    18..=20 => "look"
+    21..=23 => "why {letter(rng.below(12))} in {letter(move.bag)}"
+    24..=31 => "try {words}"
+    else => "play {words}"
+  }
+
+  Step { client, line }
+}
+
+fn play_at_random(seed: Int, check: fn(edit random.Rng, Hall, Step, Outcome)) {
+  var rng = random.new(seed), hall = Hall {}
+  for _ in 0..client_count { _ = hall.connect() }
+  for _ in 0..250 {
+    if rng.below(10) == 0 { _ = tasks.sleep(3m) }
+    step = any_step(edit rng, hall)
+    outcome = take_step(hall, step)
+    check(edit rng, hall, step, outcome)
+    hall = outcome.hall
+  }
+}
+
+// Each step is taken again for each client, in a hall where all that's hidden from it is different.
+test "nothing that a client is sent depends on a rival's hand or on the deck" {
+  play_at_random(each(0..8), (edit rng, hall, step, real) => {
+    for viewer, _ in real.heard {
+      if not hall.clients.has(viewer) { continue }
+      other = take_step(disguised(edit rng, hall, viewer, step, real.is_refused), step)
+      expect apart_from_own_hand(other, viewer) == apart_from_own_hand(real, viewer)
+    }
+  })
+}
+
+fn disguised(edit rng: random.Rng, hall: Hall, viewer: Int, step: Step, is_refused: Bool) -> Hall {
+  var other = copy hall
+  for name in hall.rooms.keys().sorted() {
+    game = hall.rooms.at(name).game else continue
+    played = if step.line is some(line) and command.parse(line) is :play(move) {
+      seat_by_name(game, step.client).map(seat => Played { seat, slot: move.slot, is_refused })
+    } else {
+      none
+    }
+
+    other.rooms.at_to_edit(name).game =
+      with_other_secrets(edit rng, game, seat_by_name(game, viewer), played)
+  }
+
+  other
+}
+
+// What a player is dealt or draws does depend on the deck, so their own hand is blanked out.
+fn apart_from_own_hand(outcome: Outcome, viewer: Int) -> Text {
+  heard = outcome.heard[viewer]
+  game = game_for(outcome.hall, viewer) else return heard
+  seat = seat_by_name(game, viewer) else return heard
+  heard.replace(view.hand(seat, game.hand(seat)), "(their own hand)")
+}
