@@ -128,3 +128,65 @@ fn apart_from_own_hand(outcome: Outcome, viewer: Int) -> Text {
   seat = seat_by_name(game, viewer) else return heard
   heard.replace(view.hand(seat, game.hand(seat)), "(their own hand)")
 }
+
+test "a client changes only its own game, from its own seat, and only its room hears" {
+  play_at_random(each(0..40), (edit _, hall, step, outcome) => {
+    expect_seats_match_names(outcome.hall)
+    parsed = if step.line is some(line) { command.parse(line) } else { Command.leave }
+    is_private = outcome.is_refused or parsed is :look | :hand | :preview(_) | :why(_)
+    room = hall.clients.at(step.client).room else outcome.hall.clients.get(step.client)?.room
+    for client in hall.clients.keys().filter(client => client != step.client) {
+      is_told = not is_private and room is not none and hall.clients.at(client).room == room
+      expect (outcome.heard[client] != "") == is_told
+    }
+
+    for name in hall.rooms.keys() {
+      if is_private or name != room { expect outcome.hall.rooms.get(name) == hall.rooms.get(name) }
+    }
+
+    // During a game, the hall does just what the game alone would for that seat.
+    if room is some(name) and hall.rooms.get(name) is some(before) and before.is_playing() {
+      expected = game_after(before, step.client, parsed)
+      expect outcome.is_refused == (expected is none)
+      expect outcome.hall.rooms.at(name).game == (expected else before.game)
+    }
+  })
+}
+
+// Returns none if the command should be refused.
+fn game_after(room: Room, client: Int, parsed: Command) -> Game? {
+  var game = try copy room.game
+  seat = try seat_by_name(game, client)
+  match parsed {
+    :play(move) => game.play(seat, move) catch _ { return none }
+    :preview(move) => _ = game.preview(seat, move) catch _ { return none }
+    :pass => game.pass(seat) catch _ { return none }
+    :skip if Clock.monotonic() - room.turn_began < 3m => return none
+    :skip => game.pass(try game.position.mover()) catch _ { return none }
+    :leave => game.leave(seat)
+    :why(question) => if not game.position.board.has(question.thing) { return none }
+    :join(_, _) | :start => return none
+    :look | :hand | :rules | :help | :quit => {}
+  }
+
+  game
+}
+
+// During a game, those in the room are just the players who haven't left, each at their own seat.
+fn expect_seats_match_names(hall: Hall) {
+  for name in hall.rooms.keys() {
+    room = hall.rooms.at(name)
+    expect room.members.map(member => member.client).sorted()
+      == hall.clients.keys_where((_, client) => client.room == name).sorted()
+
+    game = room.game else continue
+    for member in room.members {
+      if member.seat is some(seat) { expect seat == seat_by_name(game, member.client) }
+    }
+
+    if room.is_playing() {
+      here = game.position.players.filter(player => not player.has_left)
+      expect room.members.map(member => Text(member.name)) == here.map(player => player.name)
+    }
+  }
+}
