@@ -263,3 +263,72 @@ test "a client that stops reading is dropped, and holds up nobody" with scenario
     expect receive("bob") == "ann left.\n"
   })
 }
+
+test "a refusal that names a card goes only to its holder" with scenarios {
+  with_server(() => {
+    begin(["ann", "bob"])
+    for (name, bag, rival) in [("ann", "A", "bob"), ("bob", "D", "ann")] {
+      card = cards_in(send(name, "hand\n"))[0]
+      expect send(name, "try 1 {bag} A A A\n").starts_with("! \"{card}\" has ")
+      expect receive(rival) == ""
+    }
+
+    expect send("ann", "play 1 A D D D\n").starts_with("! \"")
+    expect receive("bob") == ""
+  })
+}
+
+test "a turn's three minutes start when it does, and nothing else restarts them" with scenarios {
+  with_server(() => {
+    begin(["p0", "p1", "p2"])
+    wait(170s)
+    expect send("p0", "pass\n").starts_with("p0 passes")
+    wait(170s)
+    _ = send("p1", "look\ntry 1 D\nplay 1 A\n")
+    close("p2")
+    expect send("p0", "skip\n").ends_with("! p1 gets 3 minutes to think.\n")
+    wait(10s)
+    expect send("p0", "skip\n").starts_with("p1 is skipped")
+
+    _ = send("p1", "leave\n")
+    wait(3m)
+    expect send("p0", "skip\n").ends_with("! The game is over. Type start to play again.\n")
+  })
+}
+
+test "a round is scored once if its last mover passes as another player drops out" with scenarios {
+  with_server(() => {
+    begin(["p0", "p1", "p2", "p3"])
+    for name in ["p0", "p1", "p2"] { _ = send(name, "pass\n") }
+    _ = receive("p0")
+    _ = simulate(only: [], () => tasks.map(["p1", "p2", "p3"], name => {
+      send(name, if name == "p1" { "quit\n" } else if name == "p2" { "look\n" } else { "pass\n" })
+    }))
+
+    heard = receive("p0")
+    expect heard.count("is scored.") == 1 and heard.count("p1 left.") == 1
+    expect send("p0", "look\n").ends_with("Round 2 of 8: it's p2's turn.\n")
+  })
+}
+
+test "a line may have 256 bytes, and no more" with scenarios {
+  with_server(() => {
+    _ = receive("ann")
+    expect send("ann", "{"join ann".pad_end(257)}\n") == "! That line is too long.\n"
+    expect send("ann", "{"join ann".pad_end(256)}{each("\n", "\r\n")}").starts_with("ann joined")
+  })
+}
+
+test "news from the room doesn't keep a silent player connected" with scenarios {
+  with_server(() => {
+    gather(["ann", "bob"])
+    for _ in 0..2 {
+      wait(29m)
+      _ = send("bob", "leave\njoin bob\n")
+      expect receive("ann").ends_with("Here now: ann, bob.\n")
+    }
+
+    wait(3m)
+    expect receive("ann") == "You've been silent for too long. Goodbye.\n"
+  })
+}
