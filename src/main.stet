@@ -8,7 +8,7 @@ import tasks
 import server/listener
 import ./game
 import ./hall { Shared }
-import ./privacy
+import ./privacy  // for its proof
 import ./talk
 
 // Only these functions show a hand or take a turn, and their claims say for whom.

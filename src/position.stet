@@ -52,7 +52,12 @@ fn rounds_for(player_count: Size) -> Int {
 // Returns whose turn it is, or none once the game is over.
 pub fn Position.mover(self) -> Seat? { @waiting.first() }
 
-pub fn Position.is_over(self) -> Bool { @waiting.is_empty() }
+pub fn Position.is_over(self) -> Bool {
+  claim result == (@mover() is none)
+  claim result == (@rounds_scored == last_round(@players) or count_here(@players) == 1)
+
+  @waiting.is_empty()
+}
 
 pub fn Position.relabel(edit self, take board: Board) {
   require board.labels.size == @board.labels.size
