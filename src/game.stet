@@ -17,6 +17,9 @@ pub type Game {
   claim @hands.size == @position.players.size
   claim every hand in @hands { hand.size == hand_size }
 
+  // Only the scoring of a round ever changes a score.
+  claim every method { are_scores_due(old @position, @position) }
+
   // No card is ever lost or made.
   claim every method {
     every card: Card { copies(self, card) == copies(old self, card) }
@@ -102,7 +105,6 @@ pub fn Game.play(edit self, seat: Seat, move: Move) fails Foul {
   }
 
   claim if succeeds { is_after_turn(old @position, @position) }
-  claim are_scores_due(old @position, @position)
 
   @check_turn(seat)
   after = @preview(seat, move)
@@ -123,7 +125,6 @@ pub fn Game.pass(edit self, seat: Seat) fails Foul {
   claim if succeeds { @hands[seat] + @deck == old @deck + (old @hands)[seat] }
 
   claim if succeeds { is_after_turn(old @position, @position) }
-  claim are_scores_due(old @position, @position)
 
   @check_turn(seat)
   spec pile = @deck + @hands[seat]
@@ -146,7 +147,6 @@ pub fn Game.leave(edit self, seat: Seat) {
   claim @position.board == old @position.board
   claim @hands == old @hands and @deck == old @deck
   claim is_after_leaving(old @position, @position, seat)
-  claim are_scores_due(old @position, @position)
 
   @position.leave(seat)
 }

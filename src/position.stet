@@ -3,7 +3,7 @@
 part turns
 
 import ./board { Board, Contents }
-import ./things { Bag, Seat, bags_each, bags_of, max_players }
+import ./things { Seat, bags_each, bags_of, max_players }
 
 pub const min_players = 2
 
