@@ -12,6 +12,9 @@ None.
 6. Only I label my bags, on my turn, with a card from my hand, which nobody else sees. A refused move changes nothing.
 7. Every step of the reasoning that I'm given is true as it's written. When it says that a thing is in a bag if something is so, that's enough, by the bag's label, to put it there.
 8. The reasoning agrees with the board and the score.
+9. Nothing that I'm sent, even a refusal, depends on a rival's hand or on the deck, apart from the cards that are played and those that I draw.
+10. On my turn, a play does what `try` showed. Nobody else's move changes my hand, unless they skip me, and no card is lost or made.
+11. Everyone who is still here gets one turn in each round, and then it's scored. The best score among them wins.
 
 ## Other rules that a player would notice
 - A thing that could only get in by assuming itself is out, and costs nothing, so a bag of "every bag that holds itself" doesn't hold itself.
@@ -19,7 +22,7 @@ None.
 - Case doesn't matter in what's typed. A name or a room is up to 16 letters, digits or hyphens, and the room is `main` unless one is named.
 - A refusal is one line that begins with `!`, and never closes the connection. A line may have 256 bytes.
 - Nobody can join a room during its game, and there's no way back to a seat that was left.
-- Leaving, quitting and a dropped connection all forfeit. The player's bags keep their labels and can still be named, but stop scoring. The last player left wins at once.
+- Leaving, quitting and a dropped connection all forfeit. The player's bags keep their labels and can still be named, but stop scoring. The last player left wins at once, and that round isn't scored.
 - Players who tie share the win.
 - Seats go by the order of joining, and move along by one for each later game in the room.
 - A finished game can be looked at and asked about until the next one starts.

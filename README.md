@@ -52,28 +52,48 @@ So "everything not in D" makes A worth 21 while D is empty, until D's owner labe
 
 ## What's proved, and what's tested
 
-The labels are turned into rules, and a solver settles the rules. These are proved for every input, for calls that return:
+The proofs cover every input, for calls that return. That the server never panics isn't proved. A panic ends one connection, and drops the change that it was making.
 
-- The solver ends, and justifies every verdict. An "in" rests only on earlier steps, so it never assumes itself. An "out" has every way in closed, or could only get in by assuming itself. An "unsettled" has a way still open, and none that's complete.
-- Any two justified sets of verdicts for the same rules agree, so the order of examination can't matter.
-- A bag of all bags that don't hold themselves is always unsettled about itself, and a bag of all bags that do is never in itself.
-- The game accepts a play exactly when it's that seat's turn, the bag is its own, and each blank names a rival's bag. A play changes that one label, to the card from the hand, and no other hand. A refused play or pass changes nothing.
-- A score changes only when a round is scored, and then by the points above for that player's three bags, unless they've left.
-- The facts that are picked to explain a yes or a no are true, and are grounds for it. For an unsettled thing, they're all that one open way in needs, and the need that's picked to follow is unsettled.
+**What's in a bag** is proved, for every card, against a statement of what its label means (`takes` in src/meaning.stet):
 
-These are only tested:
+- A thing is in a bag exactly when the label surely takes it, and out exactly when the label can't. Otherwise it's unsettled.
+- An "in" rests only on earlier steps, so it never assumes itself. An "out" has every way in closed, or could only get in by assuming itself. An "unsettled" has a way open that doesn't assume it.
+- A board has only one set of verdicts that can be justified like that, so the order of examination can't matter. The solver always ends.
+- A bag of all bags that don't hold themselves is always unsettled about itself, and a bag of all bags that do is never in itself. A bag with no label is empty, and so are two that just copy each other.
+- The facts that are picked to explain a yes or a no are true, and are enough by the label to decide it. For an unsettled thing, they're all that one open way in needs, which would be enough to put it there, and the need that's picked to follow is unsettled.
 
-- That the right things are listed as in play, and that the cards are turned into the right rules, apart from the two cases above. Hundreds of boards are compared with a separate, slow model, and with the same boards in another order.
-- The order of turns, when rounds and games end, who wins, and that no card is lost.
-- The wording of the board and the reasoning, and that following an unsettled thing's needs leads to a circle with a "not" in it. On hundreds of boards, every step of every answer is read back from its words, and checked against the board and the slow model.
-- The server: that a connection acts for its own seat and sees only its own hand, and how it copes with players who act at once, drop out or stop reading. test/run.stet plays fifty games at once on the built program.
+These stop short of the words. That `takes` says what's printed on each card is for a reader to judge, and hundreds of boards are compared with a separate, slow model, and with the same boards in another order. Each card's words and number of copies are tested.
+
+**The game** is proved to keep these rules:
+
+- It accepts a play exactly when it's that seat's turn, the bag is its own, and each blank names a rival's bag. A play changes that one label, to the card from the hand. A refused play or pass changes nothing.
+- On your turn, a play gives the board that trying it gave, or the same refusal.
+- Playing, passing and leaving never change another player's hand. Cards are drawn from the top of the deck, a covered label or a traded hand goes under it, and no card is lost or made.
+- The turn goes to the next player who is still here, and the lead moves on by a seat each round. A round is scored exactly when nobody who is still here has yet to move in it, unless only one player is left.
+- A score changes only when a round is scored, and then by the points above for that player's three bags, unless they've left. Each thing in play counts once for each bag.
+- A game ends after six rounds, or eight with four players, or once one player is left, and at no other time. The winners are just those who are still here with the best score, and there's always one.
+
+**A hand is private.** This much is proved:
+
+- What a try, a play, a pass or leaving shows, whether a board, a position or a refusal, depends on no card in the deck or in any hand, apart from the one that's tried or played (src/privacy.stet). A new game's position doesn't depend on the shuffle.
+- The server reads a hand out of a game in one function, which reads it for the seat that it looked up for a client, and tells only that client. It plays, tries and passes only from the seat that it looked up for the client who asked, apart from `skip`.
+
+Looking up that seat is only tested, and so is sending a try's result or a refusal to nobody else. A method that's added to `Game` isn't covered until it's listed in privacy.stet. So src/hall.tests also has six clients type at random, repeats each line with all the cards that one client can't see changed, and checks that it's sent the same text, apart from the cards that it draws. Nothing checks timing, or how hard the shuffle is to guess.
+
+**Only tested:**
+
+- The wording of the reasoning, and that following an unsettled thing's needs leads to a circle with a "not" in it. On hundreds of boards, every step of every answer is read back from its words, and checked against the board and the slow model.
+- The wording of the board, a try and the scoring. Through games of random moves, they're read back and checked against each other and against the answers to `why`.
+- The server: reading commands, rooms, seats, `skip`, that a leaver gives up their own seat, that a refused line changes nothing, and how it copes with players who act at once, drop out or stop reading. test/run.stet plays fifty games at once on the built program.
 
 ## The code
 
 | In src/ | |
 |-|-|
 | logic.stet, justified.stet | the solver, and what it means for its answer to be right |
-| things.stet, cards.stet, board.stet | trinkets and bags, the cards, and what each card means |
-| game.stet | hands, turns and scores |
+| things.stet, cards.stet | trinkets and bags, and the cards |
+| board.stet, meaning.stet | the rules that labels are turned into, and what each label means |
+| position.stet, turns.stet | what everyone may know of a game, and the rules for turns and scores |
+| game.stet, privacy.stet | the hands, the deck and the moves, and the proof that they give no card away |
 | view.stet, reasoning.stet, help.stet | what players read |
 | command.stet, hall.stet, talk.stet, main.stet | what players type, the rooms, a connection, and the listener |
