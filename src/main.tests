@@ -178,6 +178,14 @@ test "a game is played to its end, and then another can start" with scenarios {
   })
 }
 
+test "the second seat leads the next game, even if the first player leaves and comes back"
+    with scenarios {
+  with_server(() => {
+    begin(["ann", "bob"])
+    expect send("ann", "leave\njoin ann\nstart\n").ends_with("Round 1 of 6: it's bob's turn.\n")
+  })
+}
+
 test "the game goes on without those who drop out, until one player is left" with scenarios {
   with_server(() => {
     begin(["ann", "bob", "cy", "di"])
