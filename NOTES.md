@@ -24,7 +24,7 @@ None.
 - Nobody can join a room during its game, and there's no way back to a seat that was left.
 - Leaving, quitting and a dropped connection all forfeit. The player's bags keep their labels and can still be named, but stop scoring. The last player left wins at once, and that round isn't scored.
 - Players who tie share the win.
-- Seats go by the order of joining, and move along by one for each later game in the room.
+- Seats go by the order of joining. For each later game in the room, those who stayed move up, newcomers sit after them, and whoever had the first seat goes last. A player who leaves and comes back is a newcomer.
 - A finished game can be looked at and asked about until the next one starts.
 - A covered label, or a hand that's traded in, goes under the deck.
 - Two blanks may name the same bag.

@@ -177,7 +177,8 @@ fn Hall.start(edit self, edit tx: Tx, room_name: Name) {
   if room.members.size < min_players { fail Refused { reason: "Wait for another player to join." } }
 
   // With three or four players the early seats win more often, so a rematch moves everyone along.
-  if room.game is not none {
+  // If the first seat's player has left, the others have moved along already.
+  if room.members[0].seat == 0 {
     first = room.members.remove(0)
     room.members.push(first)
   }
