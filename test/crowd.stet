@@ -1,0 +1,76 @@
+// Fills the built server with clients that each hold as much of its memory as they can. It has to
+// turn newcomers away before it runs out, and cut nobody off.
+import exec
+import net
+import settings
+import sockets
+
+const most_clients = 500  // More than fit in the server's memory.
+
+// Replies have no end mark, so each request is followed by a line whose refusal serves as one.
+const end_mark = "! That isn't a command. For a list, type: help\n"
+
+fn ask(client: net.Conn, lines: Str) -> Text {
+  client.add("{lines}\nover\n".bytes)
+  var reply = ""
+  while not reply.ends_with(end_mark) {
+    reply.add((client.next() else panic("the server hung up")).utf8_lossy())
+  }
+
+  reply
+}
+
+// Returns a client that asks for far more than it will read, or none if the server is full.
+fn stalled_client(port: net.Port, join: Str) -> net.Conn? {
+  :ok(client) = Sockets.open(:ipv4) else panic("there's no socket")
+
+  // With these, little of its backlog fits in the system's buffers.
+  _ = Sockets.set_option(client, :receive_buffer, :number(2048))
+  _ = Sockets.set_option(client, :segment_size, :number(536))
+  if Sockets.connect(client, "127.0.0.1", port) is not :connected { panic("it didn't connect") }
+  if (try client.next()).starts_with("The server is full.") { return none }
+
+  _ = ask(client, join)
+  client.add("rules\n".repeat(12_000).bytes)
+  client
+}
+
+fn fill_server(port: net.Port) -> List<net.Conn> {
+  visitor = net.connect("127.0.0.1", port)
+  var crowd = List<net.Conn>()
+  for room in 0..most_clients / 3 {
+    for seat in 0..3 {
+      crowd.push(stalled_client(port, "join p{seat} room-{room}") else return crowd)
+    }
+
+    // This news nearly fills their outboxes.
+    for _ in 0..10 { _ = ask(visitor, "join v room-{room}\nleave\n".repeat(100)) }
+  }
+
+  panic("the server never said that it was full")
+}
+
+fn main() {
+  program = Env.get("PROGRAM") else panic("PROGRAM isn't set")
+  port = settings.port("PORT") else panic("PORT isn't set")
+  command = exec.any_program(program, ["--listen", "127.0.0.1:{port}"])
+  memory = exec.EnvVar { name: "STET_MEMORY", value: "32M" }
+  :started(server) = exec.start(command, exec.Start {
+    output: :pipe,
+    error: :inherit,
+    settings: [memory],
+  }) else panic("the server didn't start")
+
+  if Exec.stream(server, :output)?.next() is none { panic("the server didn't start") }
+
+  players = List.filled_by(4, _ => net.connect("127.0.0.1", port))
+  for seat, player in players { _ = ask(player, "join p{seat}") }
+  _ = ask(players[0], "start")
+
+  crowd = fill_server(port)
+  for seat, player in players {
+    if not ask(player, "look\npass").contains("p{seat} passes") {
+      panic("the game didn't go on beside {crowd.size} stalled clients")
+    }
+  }
+}
