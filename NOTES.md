@@ -32,3 +32,4 @@ None.
 - In such a step, a need that the label asks for twice counts as one.
 - An explanation stops after 20 steps, and any step can be asked about in turn.
 - A client is disconnected after an hour of silence, or once 64 KB is waiting to be sent to it.
+- The server admits at most one client for each 512 KB of its memory limit, and tells any more that it's full.

@@ -12,8 +12,10 @@ import ./reasoning
 import ./things { Seat, max_players }
 import ./view
 
-const thinking_minutes = 3        // After this long, the others may skip a player's turn.
-const max_outbox_size = 64 << 10  // A client that falls further behind than this is disconnected.
+const thinking_minutes = 3  // After this long, the others may skip a player's turn.
+
+// A client that falls further behind than this is disconnected.
+pub const max_outbox_size = 64 << 10
 const output_added = tasks.Notify.new()
 
 pub shared port Shared = SharedState<Hall>

@@ -14,7 +14,9 @@ pub const options: listener.Options = listener.Options {
   shutdown_timeout: 4s,
   limits: tasks.Limits { cpu: :per_slice(10s), memory: 4 << 20 },
   files_per_connection: 0,
-  memory_per_connection: 128 << 10,
+
+  // A client that stops reading holds a full outbox, and about 170 KB more in buffers.
+  memory_per_connection: hall.max_outbox_size + (192 << 10),
 }
 
 // However a connection ends, even in a panic, its Guest is dropped, and that frees its place.
