@@ -199,6 +199,21 @@ test "the game goes on without those who drop out, until one player is left" wit
   })
 }
 
+test "a player who is still being answered at a shutdown isn't told that they won" with scenarios {
+  with_server(() => {
+    begin(["ann", "bob"])
+    _ = write_bytes("bob", "rules\n".repeat(500), 0s)
+    (_, to_bob) = tasks.all(send_sigterm, () => {
+      wait(100ms)
+      expect send("ann", "hand\n").ends_with("The server is shutting down. Goodbye.\n")
+      receive("bob")
+    })
+
+    expect to_bob.ends_with("The server is shutting down. Goodbye.\n")
+    expect not to_bob.contains("bob wins")
+  })
+}
+
 test "players who all move at once are taken in turn" with scenarios {
   with_server(() => {
     begin(["p0", "p1", "p2"])
