@@ -214,6 +214,34 @@ test "a player who is still being answered at a shutdown isn't told that they wo
   })
 }
 
+type Activity = idle | typing | behind
+
+test "whatever the players are doing, a shutdown sends them only their replies and a goodbye"
+    with scenarios {
+  names = ["ann", "bob", "cy"][..each(2, 3)]
+  activities = names.map(_ => each(Activity.all))
+  with_server(() => {
+    begin(names)
+    rules = send(names[0], "rules\n")
+    for seat, name in names {
+      if activities[seat] is :behind { _ = write_bytes(name, "rules\n".repeat(200), 0s) }
+    }
+
+    (_, during) = tasks.all(send_sigterm, () => List.filled_by(names.size, seat => {
+      match activities[seat] {
+        :idle => ""
+        :typing => send(names[seat], "rules\n")
+        :behind => receive(names[seat])
+      }
+    }))
+
+    for seat, name in names {
+      heard = if activities[seat] is :idle { receive(name) } else { during[seat] }
+      expect heard.replace(rules, "") == "The server is shutting down. Goodbye.\n"
+    }
+  })
+}
+
 test "players who all move at once are taken in turn" with scenarios {
   with_server(() => {
     begin(["p0", "p1", "p2"])
