@@ -23,6 +23,7 @@ None.
 - A refusal is one line that begins with `!`, and never closes the connection. A line may have 256 bytes.
 - Nobody can join a room during its game, and there's no way back to a seat that was left.
 - Leaving, quitting and a dropped connection all forfeit. The player's bags keep their labels and can still be named, but stop scoring. The last player left wins at once, and that round isn't scored.
+- A shutdown ends every game with no winner, and nobody forfeits by it.
 - Players who tie share the win.
 - Seats go by the order of joining. For each later game in the room, those who stayed move up, newcomers sit after them, and whoever had the first seat goes last. A player who leaves and comes back is a newcomer.
 - A finished game can be looked at and asked about until the next one starts.

@@ -23,6 +23,8 @@ pub const options: listener.Options = listener.Options {
 unique type Guest { client: Int } cleanup disconnect(client)
 
 fn disconnect(client: Int) {
+  // A shutdown ends every game, and whoever it sends away first hasn't forfeited.
+  if listener.is_draining() { return }
   shared_state.change(Shared, (state, tx) => state.disconnect(edit tx, client))
 }
 
