@@ -209,3 +209,11 @@ test "whoever comes and goes between games, those who stay move up, and the lead
       == in_line.map(member => Text(member.name))
   })
 }
+
+// Whoever found a seed that fits their own cards would know everyone else's.
+test "no one random number decides the whole deck" {
+  Random.below.answer_next(0)
+  first = shuffled_deck()
+  Random.below.answer_next(0)
+  expect shuffled_deck() != first
+}
