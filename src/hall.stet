@@ -1,6 +1,5 @@
 // The state that all connections share: who is in which room, and what each has yet to be sent.
 // A change runs on a draft, so one that's refused, or that panics, leaves the state as it was.
-import random
 import shared_state { SharedState, Table, Tx, Visitor }
 import tasks
 import ./cards
@@ -196,9 +195,10 @@ fn Hall.start(edit self, edit tx: Tx, room_name: Name) {
   @begin_turn(edit tx, room_name, game)
 }
 
+// The order is a secret, so it mustn't come from a seeded generator.
 fn shuffled_deck() -> List<cards.Card> {
-  var deck = cards.full_deck(), rng = random.new(Random.below(Int.max_value()))
-  rng.shuffle(edit deck)
+  var deck = cards.full_deck()
+  for at in 1..deck.size { deck.swap(at, Random.below(at + 1)) }
   deck
 }
 

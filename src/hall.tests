@@ -1,4 +1,5 @@
 // Six clients type at random, in two rooms, and each line is checked against what it may do.
+import random
 import ./game { Played, with_other_secrets }
 import ./helpers { any_move }
 import ./things { Bag, letter }
@@ -216,4 +217,22 @@ test "no one random number decides the whole deck" {
   first = shuffled_deck()
   Random.below.answer_next(0)
   expect shuffled_deck() != first
+}
+
+// There's just one "every bag", so it's easy to follow. Each place should get it about 200 times.
+test "a shuffle keeps every card, and can put one anywhere" {
+  pack = cards.full_deck()
+  var times = List.filled(pack.size, 0)
+  for _ in 0..200 * pack.size {
+    deck = shuffled_deck()
+    times[deck.find(:all_bags) else panic("the deck has it")] += 1
+  }
+
+  expect times.all(count => 120 <= count <= 280)
+
+  deck = shuffled_deck()
+  expect deck.size == pack.size
+  for card in pack {
+    expect deck.count(other => other == card) == pack.count(other => other == card)
+  }
 }
