@@ -73,4 +73,6 @@ fn main() {
       panic("the game didn't go on beside {crowd.size} stalled clients")
     }
   }
+
+  _ = exec.stop(server, :kill, 10s)
 }
