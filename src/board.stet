@@ -62,6 +62,15 @@ pub fn Contents.verdict(self, thing: Thing, bag: Bag) -> Verdict {
 
 // Returns the facts that account for a verdict.
 pub fn Contents.grounds(self, thing: Thing, bag: Bag) -> List<Condition> {
+  // They're true: for a yes each is met, for a no each is broken, and otherwise none is broken.
+  claim every need in result {
+    match @verdict(thing, bag) {
+      :yes => logic.holds(need, @findings)
+      :no => logic.is_false(need, @findings)
+      :unsettled => not logic.is_false(need, @findings)
+    }
+  }
+
   // They're enough to decide the label, whatever else were so. With all of them it would take the
   // thing, or for a no, with none of them it wouldn't.
   claim every seen: Evidence {
