@@ -59,9 +59,14 @@ pub fn Hall.disconnect(edit self, edit tx: Tx, client: Int) {
 }
 
 pub fn Hall.run(edit self, edit tx: Tx, client: Int, command: Command) {
-  // A client plays and tries cards only from its own seat.
+  // A client plays, tries cards and passes only from its own seat.
   claim before Game.play(_, seat, _) { is_seat_of(client, seat) }
   claim before Game.preview(_, seat, _) { is_seat_of(client, seat) }
+  claim before Hall.pass(_, _, passer) { passer == client }
+
+  // Nobody else is made to leave, and a turn is skipped only when that's asked for.
+  claim before Hall.leave(_, _, leaver, _) { leaver == client and command is :leave }
+  claim before Hall.skip(_, _, _) { command is :skip }
 
   match command {
     :join(name, room) => @join(edit tx, client, name, room)
