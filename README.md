@@ -56,7 +56,7 @@ The proofs cover every input, for calls that return. That the server never panic
 
 **What's in a bag** is proved, for every card, against a statement of what its label means (`takes` in src/meaning.stet):
 
-- A thing is in a bag exactly when the label surely takes it, and out exactly when the label can't. Otherwise it's unsettled.
+- A thing is in a bag exactly when the label surely takes it, and out exactly when the label can't. Otherwise it's unsettled. Each part of a label is judged by itself, so "everything in D but not in D" is unsettled wherever D is.
 - An "in" rests only on earlier steps, so it never assumes itself. An "out" has every way in closed, or could only get in by assuming itself. An "unsettled" has a way open that doesn't assume it.
 - A board has only one set of verdicts that can be justified like that, so the order of examination can't matter. The solver always ends.
 - A bag of all bags that don't hold themselves is always unsettled about itself, and a bag of all bags that do is never in itself. A bag with no label is empty, and so are two that just copy each other.
@@ -76,7 +76,7 @@ These stop short of the words. That `takes` says what's printed on each card is 
 **A hand is private.** This much is proved:
 
 - What a try, a play, a pass or leaving shows, whether a board, a position or a refusal, depends on no card in the deck or in any hand, apart from the one that's tried or played (src/privacy.stet). A new game's position doesn't depend on the shuffle.
-- The server reads a hand out of a game in one function, which reads it for the seat that it looked up for a client, and tells only that client. It plays, tries and passes only from the seat that it looked up for the client who asked, apart from `skip`.
+- The server reads a hand out of a game in one function, which reads it for the seat that it looked up for a client, and tells only that client. It plays, tries and passes only from the seat that it looked up for the client who asked, apart from `skip`. No command makes another client leave.
 
 Looking up that seat is only tested, and so is sending a try's result or a refusal to nobody else. A method that's added to `Game` isn't covered until it's listed in privacy.stet. So src/hall.tests also has six clients type at random, repeats each line with all the cards that one client can't see changed, and checks that it's sent the same text, apart from the cards that it draws. The shuffle takes each swap from the system's unpredictable numbers, which is only tested. Nothing checks timing.
 
@@ -84,7 +84,7 @@ Looking up that seat is only tested, and so is sending a try's result or a refus
 
 - The wording of the reasoning, and that following an unsettled thing's needs leads to a circle with a "not" in it. On hundreds of boards, every step of every answer is read back from its words, and checked against the board and the slow model.
 - The wording of the board, a try and the scoring. Through games of random moves, they're read back and checked against each other and against the answers to `why`.
-- The server: reading commands, rooms, seats, `skip`, that a leaver gives up their own seat, that a refused line changes nothing, and how it copes with players who act at once, drop out or stop reading. test/run.stet plays fifty games at once on the built program.
+- The server: reading commands, rooms, the seats in each new game, when `skip` is allowed, that a leaver gives up their own seat, that a refused line changes nothing, that a shutdown names no winner, and how it copes with players who act at once, drop out or stop reading. On the built program, test/run.stet plays fifty games at once, and test/crowd.stet fills the server with clients that have stopped reading.
 
 ## The code
 
