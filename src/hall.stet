@@ -64,7 +64,7 @@ pub fn Hall.run(edit self, edit tx: Tx, client: Int, command: Command) {
   claim before Game.preview(_, seat, _) { is_seat_of(client, seat) }
   claim before Hall.pass(_, _, passer) { passer == client }
 
-  // Nobody else is made to leave, and a turn is skipped only when that's asked for.
+  // Only `leave` gives up a place, the client's own, and only `skip` passes for someone else.
   claim before Hall.leave(_, _, leaver, _) { leaver == client and command is :leave }
   claim before Hall.skip(_, _, _) { command is :skip }
 
