@@ -1,11 +1,8 @@
 # Notes
 
 ## Open questions about the spec
-1. **Should a room be closed to strangers?** Today anyone who guesses its name can take its seats or start its game. Between games, they can also repeat `join` and `leave` until a member on a slow link falls 64 KB behind and is disconnected. The alternative is a room password, or a limit on a client's pace.
-2. **Should a player who is only waiting be dropped for silence?** Today they are, so if a rival sits on a turn for an hour and isn't skipped, the one who waited forfeits and the rival wins. A host who waited 59 minutes can be dropped a minute into the game. The alternative is to count only the silence on a player's own turn.
-3. **Should a skipped player keep their hand?** Today they draw a new one. With two players it may be their turn again at once, so a `play` that was already typed puts down a card that they haven't seen.
-4. **Should a dropped connection or a restart cost the game?** Today it does. The alternative is to save games, and give each player a way to prove which seat was theirs.
-5. **Should a traded hand be shuffled in?** Today it goes under the deck in order, so after enough passes a player who counts cards knows what a rival has drawn.
+1. **Should a player who is only waiting be dropped for silence?** Today they are, so if a rival sits on a turn for an hour and isn't skipped, the one who waited forfeits and the rival wins. A host who waited 59 minutes can be dropped a minute into the game. The alternative is to count only the silence on a player's own turn.
+2. **Should a skipped player keep their hand?** Today they draw a new one. With two players it may be their turn again at once, so a `play` that was already typed puts down a card that they haven't seen.
 
 ## Rules that must always hold
 1. Nothing is in a bag unless that follows from the labels without assuming itself.
@@ -26,13 +23,14 @@
 - A label is one card, and a new card replaces the old one.
 - Case doesn't matter in what's typed. A name or a room is up to 16 letters, digits or hyphens, and the room is `main` unless one is named.
 - A refusal is one line that begins with `!`, and never closes the connection. A line may have 256 bytes, and a client that's partway through a longer one hears nothing until it ends.
+- Rooms have no passwords, and there's no limit on a client's pace. So anyone who guesses a room's name can take its seats, start its game, or repeat `join` and `leave` until a member on a slow link is disconnected.
 - Nobody can join a room during its game, and there's no way back to a seat that was left.
 - Leaving, quitting and a dropped connection all forfeit. The player's bags keep their labels and can still be named, but stop scoring. The last player left wins at once, and that round isn't scored.
-- A shutdown ends every game with no winner, and nobody forfeits by it.
+- A shutdown or a restart ends every game with no winner, and nobody forfeits by it.
 - Players who tie share the win.
 - Seats go by the order of joining. For each later game in the room, those who stayed move up, newcomers sit after them, and whoever had the first seat goes last. A player who leaves and comes back is a newcomer.
 - A finished game can be looked at and asked about until the next one starts.
-- A covered label, or a hand that's traded in, goes under the deck.
+- A covered label, or a hand that's traded in, goes under the deck in order. Counting cards is fair, since `rules` tells everyone so.
 - Two blanks may name the same bag.
 - A step about an unsettled thing gives all that one way into the bag needs, and says which of that is sure and which is unsettled. The steps after it follow its first unsettled need, which it names if there are several. Sure needs get no steps.
 - In such a step, a need that the label asks for twice counts as one.

@@ -7,7 +7,7 @@ A card game for two to four players, where bags collect things by written labels
     stet build
     tmp/main --listen 127.0.0.1:7000
 
-Each player connects with any line-by-line client, such as `nc 127.0.0.1 7000`, and types `join NAME`. Then anyone types `start`. Games are kept in memory, and there are no passwords or encryption.
+Each player connects with any line-by-line client, such as `nc 127.0.0.1 7000`, and types `join NAME`. Then anyone types `start`. Games are kept in memory, and there are no passwords or encryption. A name that's hard to guess is all that keeps strangers out of a room.
 
 | Type | To |
 |-|-|

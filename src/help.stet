@@ -30,6 +30,8 @@ pub const rules = """
 
   On your turn, put a card on one of your bags as its new label, and draw another.
   Fill each blank on the card with a rival's bag. A bag with no label is empty.
+  A traded hand and a covered label go under the deck in order, so counting cards
+  is fair.
 
   After each label, every bag is worked out afresh. A thing is in a bag only if
   that follows from the labels without assuming itself, so two bags that just copy

@@ -298,6 +298,13 @@ test "the help and the rules can be read before joining, and the help lists real
   })
 }
 
+test "the rules tell everyone that cards can be counted" with scenarios {
+  with_server(() => {
+    expect send("ann", "rules\n")
+      .contains("A traded hand and a covered label go under the deck in order")
+  })
+}
+
 test "a client that stops reading is dropped, and holds up nobody" with scenarios {
   with_server(() => {
     gather(["ann", "bob"])
