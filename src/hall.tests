@@ -42,6 +42,11 @@ fn seat_by_name(game: Game, client: Int) -> Seat? {
   game.position.players.find_where(player => player.name == name_of(client)).map(seat => Seat(seat))
 }
 
+fn hand_of(hall: Hall, client: Int) -> List<cards.Card>? {
+  game = try game_for(hall, client)
+  copy game.hand(try seat_by_name(game, client))
+}
+
 // The mover often types, and leaving is rare, so that games get to their end.
 fn any_step(edit rng: random.Rng, hall: Hall) -> Step {
   clients = hall.clients.keys().sorted()
@@ -209,6 +214,28 @@ test "whoever comes and goes between games, those who stay move up, and the lead
     expect game.position.players.map(player => player.name)
       == in_line.map(member => Text(member.name))
   })
+}
+
+// Returns the hall after these steps, in a game for two that's dealt from an unshuffled deck.
+fn after_steps(steps: [Step]) -> Hall {
+  var hall = Hall {}
+  for _ in 0..2 {
+    client = hall.connect()
+    hall = take_step(hall, Step { client, line: "join {name_of(client)}" }).hall
+  }
+
+  hall = take_step(hall, Step { client: 1, line: "start" }).hall
+  hall.rooms.at_to_edit("main").game = Game([name_of(1), name_of(2)], cards.full_deck())
+  _ = tasks.sleep(3m)
+  for step in steps { hall = take_step(hall, step).hall }
+  hall
+}
+
+test "a skip takes no card from the deck" {
+  skipped = after_steps([Step { client: 2, line: "skip" }, Step { client: 2, line: "pass" }])
+  passed = after_steps([Step { client: 1, line: "pass" }])
+  expect hand_of(skipped, 2) == hand_of(passed, 1)
+  expect hand_of(passed, 1) == cards.full_deck()[10..15]
 }
 
 // Whoever found a seed that fits their own cards would know everyone else's.

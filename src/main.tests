@@ -286,6 +286,26 @@ test "a silent player can be skipped after three minutes, but only once" with sc
   })
 }
 
+test "a skipped player who moves again at once plays the card that they were looking at"
+    with scenarios {
+  with_server(() => {
+    begin(["ann", "bob"])
+    _ = send("ann", "pass\n")
+    _ = receive("bob")
+    held = cards_in(send("bob", "hand\n"))
+    wait(3m)
+    heard = [send("ann", "skip\n"), receive("bob")]
+    expect cards_in(send("bob", "hand\n")) == held
+    for news in heard {
+      expect news.starts_with("bob is skipped.\nRound 1 is scored.\n")
+      expect news.ends_with("Round 2 of 6: it's bob's turn.\n")
+    }
+
+    expect send("bob", "play 2 D{" A".repeat(held[1].count("_"))}\n")
+      .starts_with("bob labels D \"{held[1].replace("_", "A")}\".\n")
+  })
+}
+
 test "the help and the rules can be read before joining, and the help lists real commands"
     with scenarios {
   with_server(() => {
