@@ -20,6 +20,9 @@ pub type Game {
   // Only the scoring of a round ever changes a score.
   claim every method { are_scores_due(old @position, @position) }
 
+  // Only a play or a pass changes a hand or the deck.
+  claim every method except [play, pass] { @hands == old @hands and @deck == old @deck }
+
   // No card is ever lost or made.
   claim every method {
     every card: Card { copies(self, card) == copies(old self, card) }

@@ -159,6 +159,18 @@ test "a client changes only its own game, from its own seat, and only its room h
   })
 }
 
+test "only a player's own play or pass changes their hand during a game" {
+  play_at_random(each(0..40), (edit _, hall, step, outcome) => {
+    is_move = step.line is some(line) and command.parse(line) is :play(_) | :pass
+    for client in hall.clients.keys() {
+      if is_move and client == step.client { continue }
+      before = game_for(hall, client) else continue
+      if before.position.is_over() or game_for(outcome.hall, client) is none { continue }
+      expect hand_of(outcome.hall, client) == hand_of(hall, client)
+    }
+  })
+}
+
 // Returns none if the command should be refused.
 fn game_after(room: Room, client: Int, parsed: Command) -> Game? {
   var game = try copy room.game
