@@ -2,7 +2,6 @@
 
 ## Open questions about the spec
 1. **Should a player who is only waiting be dropped for silence?** Today they are, so if a rival sits on a turn for an hour and isn't skipped, the one who waited forfeits and the rival wins. A host who waited 59 minutes can be dropped a minute into the game. The alternative is to count only the silence on a player's own turn.
-2. **Should a skipped player keep their hand?** Today they draw a new one. With two players it may be their turn again at once, so a `play` that was already typed puts down a card that they haven't seen.
 
 ## Rules that must always hold
 1. Nothing is in a bag unless that follows from the labels without assuming itself.
@@ -14,7 +13,7 @@
 7. Every step of the reasoning that I'm given is true as it's written. When it says that a thing is in a bag if something is so, that's enough, by the bag's label, to put it there.
 8. The reasoning agrees with the board and the score.
 9. Nothing that I'm sent, even a refusal, depends on a rival's hand or on the deck, apart from the cards that are played and those that I draw.
-10. On my turn, a play does what `try` showed. Nobody else's move changes my hand, unless they skip me, and no card is lost or made.
+10. On my turn, a play does what `try` showed. Only my own play or pass changes my hand during a game, and no card is lost or made.
 11. Everyone who is still here gets one turn in each round, and then it's scored. The best score among them wins.
 
 ## Other rules that a player would notice
@@ -27,6 +26,7 @@
 - Nobody can join a room during its game, and there's no way back to a seat that was left.
 - Leaving, quitting and a dropped connection all forfeit. The player's bags keep their labels and can still be named, but stop scoring. The last player left wins at once, and that round isn't scored.
 - A shutdown or a restart ends every game with no winner, and nobody forfeits by it.
+- A skip ends the turn, and changes no hand, label or card of the deck.
 - Players who tie share the win.
 - Seats go by the order of joining. For each later game in the room, those who stayed move up, newcomers sit after them, and whoever had the first seat goes last. A player who leaves and comes back is a newcomer.
 - A finished game can be looked at and asked about until the next one starts.

@@ -19,7 +19,7 @@ Each player connects with any line-by-line client, such as `nc 127.0.0.1 7000`, 
 | `try 4 B D` | see what that would do, in private and at any time |
 | `why red-key in A` | ask for the reasoning about any trinket or bag |
 | `pass` | end your turn, and trade your hand for a new one |
-| `skip` | pass for a player who has taken over three minutes |
+| `skip` | end the turn of a player who has taken over three minutes. They keep their hand |
 | `rules`, `help`, `leave`, `quit` | |
 
 ## The game
@@ -68,15 +68,15 @@ These stop short of the words. That `takes` says what's printed on each card is 
 
 - It accepts a play exactly when it's that seat's turn, the bag is its own, and each blank names a rival's bag. A play changes that one label, to the card from the hand. A refused play or pass changes nothing.
 - On your turn, a play gives the board that trying it gave, or the same refusal.
-- Playing, passing and leaving never change another player's hand. Cards are drawn from the top of the deck, a covered label or a traded hand goes under it, and no card is lost or made.
+- Only a play or a pass changes a hand, and never another player's. A skip changes no hand, label or card of the deck. Cards are drawn from the top of the deck, a covered label or a traded hand goes under it, and no card is lost or made.
 - The turn goes to the next player who is still here, and the lead moves on by a seat each round. A round is scored exactly when nobody who is still here has yet to move in it, unless only one player is left.
 - A score changes only when a round is scored, and then by the points above for that player's three bags, unless they've left. Each thing in play counts once for each bag.
 - A game ends after six rounds, or eight with four players, or once one player is left, and at no other time. The winners are just those who are still here with the best score, and there's always one.
 
 **A hand is private.** This much is proved:
 
-- What a try, a play, a pass or leaving shows, whether a board, a position or a refusal, depends on no card in the deck or in any hand, apart from the one that's tried or played (src/privacy.stet). A new game's position doesn't depend on the shuffle.
-- The server reads a hand out of a game in one function, which reads it for the seat that it looked up for a client, and tells only that client. It plays, tries and passes only from the seat that it looked up for the client who asked, apart from `skip`. `leave` removes only the client who typed it.
+- What a try, a play, a pass, a skip or leaving shows, whether a board, a position or a refusal, depends on no card in the deck or in any hand, apart from the one that's tried or played (src/privacy.stet). A new game's position doesn't depend on the shuffle.
+- The server reads a hand out of a game in one function, which reads it for the seat that it looked up for a client, and tells only that client. It plays, tries and passes only from the seat that it looked up for the client who asked, and skips a turn only for `skip`. `leave` removes only the client who typed it.
 
 Looking up that seat is only tested, and so is sending a try's result or a refusal to nobody else. A method that's added to `Game` isn't covered until it's listed in privacy.stet. So src/hall.tests also has six clients type at random, repeats each line with all the cards that one client can't see changed, and checks that it's sent the same text, apart from the cards that it draws. The shuffle takes each swap from the system's unpredictable numbers, which is only tested. Nothing checks timing.
 

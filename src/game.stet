@@ -142,6 +142,15 @@ pub fn Game.pass(edit self, seat: Seat) fails Foul {
   @position.finish_turn()
 }
 
+// Ends the mover's turn for them. They keep their hand, since they may be choosing from it.
+pub fn Game.skip(edit self) {
+  require not @position.is_over()
+  claim @position.board == old @position.board
+  claim is_after_turn(old @position, @position)
+
+  @position.finish_turn()
+}
+
 pub fn Game.leave(edit self, seat: Seat) {
   claim if not (old @position).is_over() {
     @position.players[seat].has_left and @position.mover() != seat

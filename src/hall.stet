@@ -64,7 +64,7 @@ pub fn Hall.run(edit self, edit tx: Tx, client: Int, command: Command) {
   claim before Game.preview(_, seat, _) { is_seat_of(client, seat) }
   claim before Hall.pass(_, _, passer) { passer == client }
 
-  // Only `leave` gives up a place, the client's own, and only `skip` passes for someone else.
+  // Only `leave` gives up a place, the client's own, and only `skip` ends a rival's turn.
   claim before Hall.leave(_, _, leaver, _) { leaver == client and command is :leave }
   claim before Hall.skip(_, _, _) { command is :skip }
 
@@ -238,8 +238,8 @@ fn Hall.skip(edit self, edit tx: Tx, client: Int) {
     fail Refused { reason: "{name} gets {thinking_minutes} minutes to think." }
   }
 
-  game.pass(mover) catch _ { panic("the mover can always pass") }
-  @end_turn(edit tx, room_name, game, "{name} is skipped, and draws a new hand.\n")
+  game.skip()
+  @end_turn(edit tx, room_name, game, "{name} is skipped.\n")
 }
 
 fn refusal(game: Game, foul: Foul) -> Refused { Refused { reason: view.foul(game.position, foul) } }

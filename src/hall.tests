@@ -179,8 +179,8 @@ fn game_after(room: Room, client: Int, parsed: Command) -> Game? {
     :play(move) => game.play(seat, move) catch _ { return none }
     :preview(move) => _ = game.preview(seat, move) catch _ { return none }
     :pass => game.pass(seat) catch _ { return none }
-    :skip if Clock.monotonic() - room.turn_began < 3m => return none
-    :skip => game.pass(try game.position.mover()) catch _ { return none }
+    :skip if game.position.is_over() or Clock.monotonic() - room.turn_began < 3m => return none
+    :skip => game.skip()
     :leave => game.leave(seat)
     :why(question) => if not game.position.board.has(question.thing) { return none }
     :join(_, _) | :start => return none

@@ -17,7 +17,7 @@ pub const commands = """
   try CARD BAG ...    see what that play would do, at any time and in private
   why THING in BAG    ask for the reasoning, as in: why red-key in A
   pass                end your turn, and trade your hand for a new one
-  skip                pass for a player who has taken over three minutes
+  skip                end the turn of a player who has taken over three minutes
   leave               give up your seat
   rules, help, quit
 

@@ -16,6 +16,7 @@ claim never uses game.Game.hand except [hall.Hall.show_hand]
 claim never uses game.Game.play except [hall.Hall.run]
 claim never uses game.Game.preview except [hall.Hall.run]
 claim never uses game.Game.pass except [hall.Hall.pass]
+claim never uses game.Game.skip except [hall.Hall.skip]
 claim never uses hall.Hall.pass except [hall.Hall.run]
 claim never uses hall.Hall.skip except [hall.Hall.run]
 

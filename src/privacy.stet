@@ -6,7 +6,7 @@ import ./position { Position }
 import ./things { Seat }
 
 // All that can be done to a game, apart from `Game.hand`. Add a case for each new method.
-pub type Action = preview(Move) | play(Move) | pass | leave
+pub type Action = preview(Move) | play(Move) | pass | skip | leave
 
 // Every reply is made from one of these, from a Position, or from the reader's own hand.
 type Outcome = shown(Board) | moved(Position) | refused(Foul)
@@ -16,6 +16,7 @@ inline fn outcome(take game: Game, seat: Seat, action: Action) -> Outcome fails 
     :preview(move) => return :shown(game.preview(seat, move) catch foul { return :refused(foul) })
     :play(move) => game.play(seat, move) catch foul { return :refused(foul) }
     :pass => game.pass(seat) catch foul { return :refused(foul) }
+    :skip => game.skip()
     :leave => game.leave(seat)
   }
 
