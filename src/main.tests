@@ -410,3 +410,67 @@ test "news from the room doesn't keep a silent player connected" with scenarios 
     expect receive("ann") == "You've been silent for too long. Goodbye.\n"
   })
 }
+
+const silence_goodbye = "You've been silent for too long. Goodbye.\n"
+const bob_wins = "ann left.\nThe game is over: bob wins! Type start to play again.\n"
+
+// ann stays connected for this many minutes without moving, by typing `look` every 50.
+fn stall(minutes: Int) {
+  for _ in 0..minutes / 50 {
+    wait(50m)
+    expect send("ann", "look\n").ends_with("it's ann's turn.\n")
+  }
+
+  wait(1m * (minutes % 50))
+}
+
+test "a player who is waiting for a rival's move isn't dropped for silence" with scenarios {
+  with_server(() => {
+    begin(["ann", "bob"])
+    stall(180)
+    expect receive("bob") == ""
+    _ = send("ann", "pass\n")
+    expect receive("bob").ends_with("it's bob's turn.\n")
+    wait(59m)
+    expect send("bob", "pass\n").starts_with("bob passes")
+  })
+}
+
+test "a host who waited for a rival gets a whole hour for the first turn" with scenarios {
+  with_server(() => {
+    gather(["ann"])
+    wait(59m)
+    _ = send("bob", "join bob\nstart\n")
+    wait(59m)
+    expect receive("ann").ends_with("it's ann's turn.\n")
+    wait(2m)
+    expect receive("ann") == silence_goodbye
+    expect receive("bob") == bob_wins
+  })
+}
+
+test "if both are silent, the mover forfeits, and the winner gets an hour from the game's end"
+    with scenarios {
+  with_server(() => {
+    begin(["ann", "bob"])
+    wait(61m)
+    expect receive("ann") == silence_goodbye
+    expect receive("bob") == bob_wins
+    wait(58m)
+    expect receive("bob") == ""
+    wait(2m)
+    expect receive("bob") == silence_goodbye
+  })
+}
+
+test "of three silent players, only the one whose turn it is gets dropped" with scenarios {
+  with_server(() => {
+    begin(["ann", "bob", "cy"])
+    stall(120)
+    expect send("ann", "pass\n").ends_with("it's bob's turn.\n")
+    wait(61m)
+    expect receive("bob").ends_with("it's bob's turn.\n{silence_goodbye}")
+    expect receive("ann") == "bob left.\nRound 1 of 6: it's cy's turn.\n"
+    expect receive("cy").ends_with("it's cy's turn.\n")
+  })
+}
