@@ -1,4 +1,5 @@
 // These tests run the real main on a simulated network and clock.
+import random
 import tasks
 import server/scenarios { checkpoint, close, send_sigterm, wait, write_bytes }
 
@@ -472,5 +473,55 @@ test "of three silent players, only the one whose turn it is gets dropped" with 
     expect receive("bob").ends_with("it's bob's turn.\n{silence_goodbye}")
     expect receive("ann") == "bob left.\nRound 1 of 6: it's cy's turn.\n"
     expect receive("cy").ends_with("it's cy's turn.\n")
+  })
+}
+
+// The rule for silence, worked out from just what one client has typed and heard.
+data Silence { hour_began: Int, is_waiting: Bool = false }
+
+fn Silence.hear(edit self, name: Str, minute: Int, text: Str) {
+  for line in text.lines() {
+    if line.starts_with("Round ") and line.ends_with("'s turn.") {
+      self = Silence { hour_began: minute, is_waiting: not line.ends_with("it's {name}'s turn.") }
+    } else if line.starts_with("The game is over:") or line == "You left the room." {
+      self = Silence { hour_began: minute }
+    }
+  }
+}
+
+test "whatever is typed, a client is dropped just as its hour runs out, and never while it waits"
+    with scenarios {
+  var rng = random.new(each(0..20))
+  names = ["ann", "bob", "cy"]
+  with_server(() => {
+    began = Clock.monotonic()
+    var connected = Map<Text, Silence>()
+    for minute in 0..600 {
+      // Seven doesn't divide 60, so no line races with the end of an hour.
+      if minute % 7 == 0 and rng.below(4) > 0 {
+        typist = names[rng.below(names.size)]
+        join = "join {typist}\nstart"
+        lines = [join, join, join, "pass", "pass", "skip", "leave", "hand", "dance", ""]
+        edit silence = connected.get_or_insert(typist, Silence { hour_began: minute })
+        silence.hour_began = minute
+        silence.hear(typist, minute, send(typist, "{lines[rng.below(lines.size)]}\n"))
+      }
+
+      wait(10s)
+      for name in connected.keys() {
+        edit silence = connected.get(name) else panic("it's a key")
+        is_due = not silence.is_waiting and minute - silence.hour_began >= 60
+        reply = write_bytes(name, "", 1s)
+        expect reply.is_closed() == is_due
+        expect reply.bytes().ends_with(silence_goodbye) == is_due
+        silence.hear(name, minute, reply.bytes().utf8_lossy())
+        if is_due {
+          close(name)
+          _ = connected.swap_remove(name)
+        }
+      }
+
+      wait(began + 1m * (minute + 1) - Clock.monotonic())
+    }
   })
 }
