@@ -1,7 +1,7 @@
 # Notes
 
 ## Open questions about the spec
-1. **Should a player who is only waiting be dropped for silence?** Today they are, so if a rival sits on a turn for an hour and isn't skipped, the one who waited forfeits and the rival wins. A host who waited 59 minutes can be dropped a minute into the game. The alternative is to count only the silence on a player's own turn.
+1. **Does a game's end restart the hour of someone who left it earlier?** Today it doesn't. Their game ended when they typed `leave`, and they hear no more of it. The alternative is to keep track of who has left each game.
 
 ## Rules that must always hold
 1. Nothing is in a bag unless that follows from the labels without assuming itself.
@@ -15,6 +15,7 @@
 9. Nothing that I'm sent, even a refusal, depends on a rival's hand or on the deck, apart from the cards that are played and those that I draw.
 10. On my turn, a play does what `try` showed. Only my own play or pass changes my hand during a game, and no card is lost or made.
 11. Everyone who is still here gets one turn in each round, and then it's scored. The best score among them wins.
+12. I never lose my seat for silence while I'm waiting for someone else to move. A line that I leave unfinished for an hour isn't silence, and does end my connection.
 
 ## Other rules that a player would notice
 - A thing that could only get in by assuming itself is out, and costs nothing, so a bag of "every bag that holds itself" doesn't hold itself.
@@ -35,5 +36,6 @@
 - A step about an unsettled thing gives all that one way into the bag needs, and says which of that is sure and which is unsettled. The steps after it follow its first unsettled need, which it names if there are several. Sure needs get no steps.
 - In such a step, a need that the label asks for twice counts as one.
 - An explanation stops after 20 steps, and any step can be asked about in turn.
-- A client is disconnected after an hour of silence, or once 64 KB is waiting to be sent to it.
+- Unless it's waiting for a rival's move, a client is dropped an hour after the latest of its last input, the start of its current turn, and the end of the last game that it played in. No other news restarts that hour. A player who is dropped on their own turn forfeits.
+- A client is disconnected once 64 KB is waiting to be sent to it.
 - The server admits at most one client for each 512 KB of its memory limit, and tells any more that it's full.

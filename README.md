@@ -84,7 +84,7 @@ Looking up that seat is only tested, and so is sending a try's result or a refus
 
 - The wording of the reasoning, and that following an unsettled thing's needs leads to a circle with a "not" in it. On hundreds of boards, every step of every answer is read back from its words, and checked against the board and the slow model.
 - The wording of the board, a try and the scoring. Through games of random moves, they're read back and checked against each other and against the answers to `why`.
-- The server: reading commands, rooms, the seats in each new game, when `skip` is allowed, that a leaver gives up their own seat, that a refused line changes nothing, that a shutdown names no winner, and how it copes with players who act at once, drop out or stop reading. On the built program, test/run.stet plays fifty games at once, and test/crowd.stet fills the server with clients that have stopped reading.
+- The server: reading commands, rooms, the seats in each new game, when `skip` is allowed, that a leaver gives up their own seat, that a refused line changes nothing, that a shutdown names no winner, when a client is dropped for silence and that a waiting player isn't, and how it copes with players who act at once, drop out or stop reading. On the built program, test/run.stet plays fifty games at once, and test/crowd.stet fills the server with clients that have stopped reading.
 
 ## The code
 

@@ -12,6 +12,7 @@ import ./things { Seat, max_players }
 import ./view
 
 const thinking_minutes = 3  // After this long, the others may skip a player's turn.
+pub const max_silence = 1h
 
 // A client that falls further behind than this is disconnected.
 pub const max_outbox_size = 64 << 10
@@ -27,7 +28,8 @@ data Client { outbox: Outbox = Outbox {}, room: Name? = none }
 // Someone who joined after a game ended has no seat until the next one.
 data Member { client: Int, name: Name, seat: Seat? = none }
 
-// A finished game stays until the next one starts, so that players can still ask about it.
+// A finished game stays until the next one starts, so that players can still ask about it. Its
+// `turn_began` is when it ended.
 data Room { members: List<Member> = [], game: Game? = none, turn_began: MonotonicTime }
 
 fn Room.is_playing(self) -> Bool { @game is some(game) and not game.position.is_over() }
@@ -272,6 +274,18 @@ fn Hall.show_hand(edit self, edit tx: Tx, client: Int) {
   game = @game_of(client)
   seat = @seat_of(client)
   @tell(edit tx, client, view.hand(seat, game.hand(seat)))
+}
+
+// Returns how much longer a client may stay, however long ago its last input was. Whatever makes
+// that shorter also adds to the client's outbox.
+pub fn Hall.grace_left(self, client: Int, now: MonotonicTime) -> Duration {
+  room = @rooms.at(@clients.at(client).room else return 0s)
+  has_turn = room.members.any(member => {
+    member.client == client and member.seat == room.game?.position.mover()
+  })
+
+  // Someone who joined after `turn_began` has typed since then, and so gains nothing by it.
+  if room.is_playing() and not has_turn { forever } else { room.turn_began + max_silence - now }
 }
 
 // This is woken whenever the client's outbox grows.

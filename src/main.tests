@@ -476,6 +476,72 @@ test "of three silent players, only the one whose turn it is gets dropped" with 
   })
 }
 
+// Runs a scene in which bob has waited for ann's first move, in silence, for over an hour.
+fn after_long_wait(scenario: fn()) {
+  with_server(() => {
+    begin(["ann", "bob"])
+    stall(100)
+    scenario()
+  })
+}
+
+test "after a long wait, lines are read as usual" with scenarios {
+  after_long_wait(() => {
+    match each(0..3) {
+      0 => expect send("bob", "pass\npass\n") == "! It's ann's turn.\n".repeat(2)
+      1 => expect send("bob", "{"x".repeat(5000)}\n") == "! That line is too long.\n"
+      else => {
+        expect send("bob", "lo") == ""
+        stall(59)
+        expect send("bob", "ok\n").ends_with("it's ann's turn.\n")
+      }
+    }
+
+    reply = write_bytes("bob", "quit\n", 1s)
+    expect reply.bytes() == "Goodbye.\n" and reply.is_closed()
+  })
+}
+
+test "after a long wait, a dropped connection still forfeits" with scenarios {
+  after_long_wait(() => {
+    close("bob")
+    expect receive("ann").starts_with("bob left.\nThe game is over: ann wins!")
+  })
+}
+
+test "after a long wait, a shutdown still says goodbye" with scenarios {
+  after_long_wait(() => {
+    since = checkpoint()
+    send_sigterm()
+    expect receive("bob") == "The server is shutting down. Goodbye.\n"
+    expect since.exit_codes() == [0]
+  })
+}
+
+test "a line that's left unfinished for an hour ends even a waiting player's connection"
+    with scenarios {
+  after_long_wait(() => {
+    _ = send("bob", "x".repeat(each(1, 5000)))
+    stall(59)
+    expect receive("bob") == ""
+    wait(2m)
+    expect receive("bob") == silence_goodbye
+  })
+}
+
+test "a player who is skipped just as their hour ends is either dropped first or stays"
+    with scenarios {
+  with_server(() => {
+    gather(["ann", "bob", "cy"])
+    began = Clock.monotonic()
+    _ = send("ann", "start\n")
+    wait(began + 1h + 1ms * each(-2..=2) - Clock.monotonic())
+    heard = simulate(only: [], () => send("bob", "skip\n"))
+    wait(1m)
+    expect receive("ann").ends_with(silence_goodbye) != heard.contains("ann is skipped.")
+  })
+}
+
 // The rule for silence, worked out from just what one client has typed and heard.
 data Silence { hour_began: Int, is_waiting: Bool = false }
 

@@ -10,7 +10,7 @@ import ./help
 const max_line_size = 256
 
 pub const options: listener.Options = listener.Options {
-  idle_timeout: 1h,  // Players think, and wait for each other.
+  idle_timeout: hall.max_silence,
   shutdown_timeout: 4s,
   limits: tasks.Limits { cpu: :per_slice(10s), memory: 4 << 20 },
   files_per_connection: 0,
@@ -50,10 +50,17 @@ fn serve_line(edit connection: listener.Connection, client: Int) {
   arrived = connection.read_line_or(
     max_line_size,
     hall.output_for(client),
-    () => shared_state.read(Shared, state => state.has_output(client)),
-  ) catch :too_long {
-    connection.skip_line()
-    fail Refused { reason: "That line is too long." }
+    () => has_output(client),
+  ) catch reason {
+    match reason {
+      :too_long => {
+        connection.skip_line()
+        fail Refused { reason: "That line is too long." }
+      }
+      // A line that's left unfinished gets no grace.
+      :idle if connection.buffered_size() == 0 => return wait_in_grace(edit connection, client)
+      else => fail reason
+    }
   }
 
   line = (arrived else return).utf8_lossy()
@@ -61,6 +68,18 @@ fn serve_line(edit connection: listener.Connection, client: Int) {
   parsed = command.parse(line)
   shared_state.change(Shared, (state, tx) => state.run(edit tx, client, parsed))
 }
+
+// For a client that has typed nothing for an hour. Ends its connection, unless its game gives it
+// longer, and then waits for a line, some news or the end of that time.
+fn wait_in_grace(edit connection: listener.Connection, client: Int) {
+  // Nothing waits between this check and giving up the seat, so the turn can't move on meanwhile.
+  now = Clock.monotonic()
+  grace = shared_state.read(Shared, state => state.grace_left(client, now))
+  if grace <= 0s { fail listener.EndReason.idle }
+  _ = connection.wait_for_input_or(hall.output_for(client), grace, () => has_output(client))
+}
+
+fn has_output(client: Int) -> Bool { shared_state.read(Shared, state => state.has_output(client)) }
 
 // The listener calls this whenever a connection ends, unless handle_connection returned normally.
 pub fn send_goodbye(socket: net.Conn, reason: listener.EndReason) {
