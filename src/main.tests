@@ -319,6 +319,13 @@ test "the help and the rules can be read before joining, and the help lists real
   })
 }
 
+test "there's no command to peek at the deck" with scenarios {
+  with_server(() => {
+    begin(["ann", "bob"])
+    expect send("bob", "peek\n") == "! That isn't a command. For a list, type: help\n"
+  })
+}
+
 test "the rules tell everyone that cards can be counted" with scenarios {
   with_server(() => {
     expect send("ann", "rules\n")

@@ -5,7 +5,7 @@ import ./game { Foul, Game, Move }
 import ./position { Position }
 import ./things { Seat }
 
-// All that can be done to a game, apart from `Game.hand`. Add a case for each new method.
+// All that can be done to a game, apart from `Game.hand`. package.stet rules out any other method.
 pub type Action = preview(Move) | play(Move) | pass | skip | leave
 
 // Every reply is made from one of these, from a Position, or from the reader's own hand.
