@@ -12,7 +12,7 @@
 6. Only I label my bags, on my turn, with a card from my hand, which nobody else sees. A refused move changes nothing.
 7. Every step of the reasoning that I'm given is true as it's written. When it says that a thing is in a bag if something is so, that's enough, by the bag's label, to put it there.
 8. The reasoning agrees with the board and the score.
-9. Nothing that I'm sent, even a refusal, depends on a rival's hand or on the deck, apart from the cards that are played and those that I draw.
+9. Nothing that I'm sent, by any command and even in a refusal, depends on a rival's hand or on the deck, apart from the cards that are played and those that I draw.
 10. On my turn, a play does what `try` showed. Only my own play or pass changes my hand during a game, and no card is lost or made.
 11. Everyone who is still here gets one turn in each round, and then it's scored. The best score among them wins.
 12. I never lose my seat for silence while I'm waiting for someone else to move. A line that I leave unfinished for an hour isn't silence, and does end my connection.

@@ -6,17 +6,17 @@ import ./things { Bag, letter }
 
 const client_count = 6
 
-// A line that a client types. With none, its connection drops, and it connects again.
-data Step { client: Int, line: Text? }
+// A command that a client types. With none, its connection drops, and it connects again.
+data Step { client: Int, typed: Command? }
 
 // What came of a step. `heard` is what each client was sent, by its id.
 data Outcome { hall: Hall, is_refused: Bool, heard: Map<Int, Text> }
 
-// Does what talk.stet does with a line, on a draft of the hall.
+// Does what talk.stet does with a command, on a draft of the hall.
 fn take_step(hall: Hall, step: Step) -> Outcome {
   var draft = copy hall, tx = Tx.for_test(), is_refused = false
-  if step.line is some(line) {
-    draft.run(edit tx, step.client, command.parse(line)) catch refused {
+  if step.typed is some(typed) {
+    draft.run(edit tx, step.client, typed) catch refused {
       draft = copy hall
       draft.refuse(edit tx, step.client, refused)
       is_refused = true
@@ -54,7 +54,8 @@ fn any_step(edit rng: random.Rng, hall: Hall) -> Step {
   game = game_for(hall, client) else {
     room = if rng.below(4) == 0 { "attic" } else { "main" }
     lines = ["join {name_of(client)} {room}", "start", "hand", "look", "pass", "try 1 A"]
-    return Step { client, line: lines[if rng.below(2) == 0 { 0 } else { rng.below(lines.size) }] }
+    line = lines[if rng.below(2) == 0 { 0 } else { rng.below(lines.size) }]
+    return Step { client, typed: command.parse(line) }
   }
 
   if game.position.mover() is some(mover) and rng.below(2) == 0 {
@@ -71,8 +72,8 @@ fn any_step(edit rng: random.Rng, hall: Hall) -> Step {
   )
   bags = [move.bag] + move.named + if rng.below(8) == 0 { [Bag(rng.below(12))] } else { [] }
   words = "{move.slot + 1} {bags.map(letter).join(" ")}"
-  line: Text? = match rng.below(60) {
-    0 => none
+  line: Text = match rng.below(60) {
+    0 => return Step { client, typed: none }
     1 => "leave"
     2..=5 => "start"
     6..=9 => "pass"
@@ -84,7 +85,7 @@ fn any_step(edit rng: random.Rng, hall: Hall) -> Step {
     else => "play {words}"
   }
 
-  Step { client, line }
+  Step { client, typed: command.parse(line) }
 }
 
 fn play_at_random(seed: Int, check: fn(edit random.Rng, Hall, Step, Outcome)) {
@@ -99,14 +100,55 @@ fn play_at_random(seed: Int, check: fn(edit random.Rng, Hall, Step, Outcome)) {
   }
 }
 
-// Each step is taken again for each client, in a hall where all that's hidden from it is different.
 test "nothing that a client is sent depends on a rival's hand or on the deck" {
-  play_at_random(each(0..8), (edit rng, hall, step, real) => {
-    for viewer, _ in real.heard {
-      if not hall.clients.has(viewer) { continue }
-      other = take_step(disguised(edit rng, hall, viewer, step, real.is_refused), step)
-      expect apart_from_own_hand(other, viewer) == apart_from_own_hand(real, viewer)
+  play_at_random(each(0..8), expect_no_card_given_away)
+}
+
+// The commands are generated from their type, so this covers a new one as soon as it's declared.
+// Each input has many, since a quick run tries only a few inputs. They're typed on copies of the
+// hall, or their leaving would end every game early.
+test "no command gives a hidden card away, or changes a hand that it shouldn't" (
+  seed: Int,
+  commands: [Command; 64],
+) {
+  play_at_random(seed, (edit rng, reached, _, _) => {
+    if rng.below(4) != 0 { return }
+    var hall = copy reached
+    clients = hall.clients.keys().sorted()
+    for _ in 0..3 {
+      typed = commands[rng.below(commands.size)]
+      client = clients[rng.below(clients.size)]
+      step = Step {
+        client,
+        typed: if typed is :join(_, room) { :join(Name(name_of(client)), room) } else { typed },
+      }
+
+      outcome = take_step(hall, step)
+      expect_no_card_given_away(edit rng, hall, step, outcome)
+      expect_hands_kept(hall, step, outcome)
+      hall = outcome.hall
     }
+  })
+}
+
+// Takes the step again for each client, in a hall where all that's hidden from it is different.
+fn expect_no_card_given_away(edit rng: random.Rng, hall: Hall, step: Step, real: Outcome) {
+  for viewer, _ in real.heard {
+    if not hall.clients.has(viewer) { continue }
+    other = take_step(disguised(edit rng, hall, viewer, step, real.is_refused), step)
+    expect apart_from_own_hand(other, viewer) == apart_from_own_hand(real, viewer)
+
+    // Nor is a card noted elsewhere in a room, for a later reply to give away.
+    expect apart_from_cards(other.hall) == apart_from_cards(real.hall)
+  }
+}
+
+// Returns the rooms with the same cards in their hands and decks, whatever was there.
+fn apart_from_cards(hall: Hall) -> List<Room> {
+  var rng = random.new(0)
+  hall.rooms.keys().sorted().map(name => {
+    room = hall.rooms.at(name)
+    Room { ..room, game: room.game.map(game => with_other_secrets(edit rng, game, none, none)) }
   })
 }
 
@@ -114,7 +156,7 @@ fn disguised(edit rng: random.Rng, hall: Hall, viewer: Int, step: Step, is_refus
   var other = copy hall
   for name in hall.rooms.keys().sorted() {
     game = hall.rooms.at(name).game else continue
-    played = if step.line is some(line) and command.parse(line) is :play(move) {
+    played = if step.typed is some(:play(move)) {
       seat_by_name(game, step.client).map(seat => Played { seat, slot: move.slot, is_refused })
     } else {
       none
@@ -138,7 +180,7 @@ fn apart_from_own_hand(outcome: Outcome, viewer: Int) -> Text {
 test "a client changes only its own game, from its own seat, and only its room hears" {
   play_at_random(each(0..40), (edit _, hall, step, outcome) => {
     expect_seats_match_names(outcome.hall)
-    parsed = if step.line is some(line) { command.parse(line) } else { Command.leave }
+    parsed = step.typed else Command.leave
     is_private = outcome.is_refused or parsed is :look | :hand | :preview(_) | :why(_)
     room = hall.clients.at(step.client).room else outcome.hall.clients.get(step.client)?.room
     for client in hall.clients.keys().filter(client => client != step.client) {
@@ -160,15 +202,19 @@ test "a client changes only its own game, from its own seat, and only its room h
 }
 
 test "only a player's own play or pass changes their hand during a game" {
-  play_at_random(each(0..40), (edit _, hall, step, outcome) => {
-    is_move = step.line is some(line) and command.parse(line) is :play(_) | :pass
-    for client in hall.clients.keys() {
-      if is_move and client == step.client { continue }
-      before = game_for(hall, client) else continue
-      if before.position.is_over() or game_for(outcome.hall, client) is none { continue }
-      expect hand_of(outcome.hall, client) == hand_of(hall, client)
-    }
-  })
+  play_at_random(
+    each(0..40),
+    (edit _, hall, step, outcome) => expect_hands_kept(hall, step, outcome),
+  )
+}
+
+fn expect_hands_kept(hall: Hall, step: Step, outcome: Outcome) {
+  for client in hall.clients.keys() {
+    if client == step.client and step.typed is some(:play(_) | :pass) { continue }
+    before = game_for(hall, client) else continue
+    if before.position.is_over() or game_for(outcome.hall, client) is none { continue }
+    expect hand_of(outcome.hall, client) == hand_of(hall, client)
+  }
 }
 
 // Returns none if the command should be refused.
@@ -211,7 +257,7 @@ fn expect_seats_match_names(hall: Hall) {
 
 test "whoever comes and goes between games, those who stay move up, and the leader goes last" {
   play_at_random(each(0..40), (edit _, hall, step, outcome) => {
-    if step.line != "start" or outcome.is_refused { return }
+    if step.typed is not some(:start) or outcome.is_refused { return }
     name = hall.clients.at(step.client).room else panic("a game starts in a room")
     game = outcome.hall.rooms.at(name).game else panic("it started")
 
@@ -233,10 +279,10 @@ fn after_steps(steps: [Step]) -> Hall {
   var hall = Hall {}
   for _ in 0..2 {
     client = hall.connect()
-    hall = take_step(hall, Step { client, line: "join {name_of(client)}" }).hall
+    hall = take_step(hall, Step { client, typed: :join(Name(name_of(client)), "main") }).hall
   }
 
-  hall = take_step(hall, Step { client: 1, line: "start" }).hall
+  hall = take_step(hall, Step { client: 1, typed: :start }).hall
   hall.rooms.at_to_edit("main").game = Game([name_of(1), name_of(2)], cards.full_deck())
   _ = tasks.sleep(3m)
   for step in steps { hall = take_step(hall, step).hall }
@@ -244,8 +290,8 @@ fn after_steps(steps: [Step]) -> Hall {
 }
 
 test "a skip takes no card from the deck" {
-  skipped = after_steps([Step { client: 2, line: "skip" }, Step { client: 2, line: "pass" }])
-  passed = after_steps([Step { client: 1, line: "pass" }])
+  skipped = after_steps([Step { client: 2, typed: :skip }, Step { client: 2, typed: :pass }])
+  passed = after_steps([Step { client: 1, typed: :pass }])
   expect hand_of(skipped, 2) == hand_of(passed, 1)
   expect hand_of(passed, 1) == cards.full_deck()[10..15]
 }
