@@ -78,7 +78,7 @@ These stop short of the words. That `takes` says what's printed on each card is 
 - What a try, a play, a pass, a skip or leaving shows, whether a board, a position or a refusal, depends on no card in the deck or in any hand, apart from the one that's tried or played (src/privacy.stet). A new game's position doesn't depend on the shuffle.
 - The server reads a hand out of a game in one function, which reads it for the seat that it looked up for a client, and tells only that client. It plays, tries and passes only from the seat that it looked up for the client who asked, and skips a turn only for `skip`. `leave` removes only the client who typed it.
 
-Looking up that seat is only tested, and so is sending a try's result or a refusal to nobody else. The server can call only the methods of `Game` that are covered above, since package.stet makes a call of any other a compile error. src/hall.tests also has six clients type at random, repeats each line with all the cards that one client can't see changed, and checks that it's sent the same text, apart from the cards that it draws. It does the same with commands that are generated from the `Command` type, so a new command is tested without being listed. The shuffle takes each swap from the system's unpredictable numbers, which is only tested. Nothing checks timing.
+Looking up that seat is only tested, and so is sending a try's result or a refusal to nobody else. The server can call only the methods of `Game` that are covered above, since package.stet makes a call of any other a compile error. That the methods it allows are those in the proof is for a reader to check. src/hall.tests also has six clients type at random, repeats each line with all the cards that one client can't see changed, and checks that it's sent the same text, apart from the cards that it draws. It does the same with commands that are generated from the `Command` type, so a new command is tested without being listed. The shuffle takes each swap from the system's unpredictable numbers, which is only tested. Nothing checks timing.
 
 **Only tested:**
 
