@@ -61,7 +61,7 @@ pub fn Game.preview(self, seat: Seat, move: Move) -> Board fails Foul {
 }
 
 // This is given just the one card, so that no refusal can depend on any other.
-fn with_card(board: Board, seat: Seat, card: Card, move: Move) -> Board fails Foul {
+pub fn with_card(board: Board, seat: Seat, card: Card, move: Move) -> Board fails Foul {
   if owner(move.bag) != seat { fail Foul.not_your_bag(move.bag) }
   if move.named.size != card.blank_count() { fail Foul.wrong_blanks(card) }
 

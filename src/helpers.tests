@@ -70,6 +70,14 @@ pub fn names(count: Players) -> List<Text> {
   ["ann", "bob", "cy", "di"][..count].map(name => copy name)
 }
 
+pub const sample_hand: List<Card> = [
+  :inside,
+  :colored(:red),
+  :all_bags,
+  :colored(:green),
+  :self_holders,
+]
+
 // Deals these cards first, five to a player, and then a full deck.
 pub fn stacked(count: Players, top: [Card]) -> Game { Game(names(count), top + cards.full_deck()) }
 
