@@ -9,6 +9,8 @@ pub type Level = easy | hard
 
 // Returns what a bot would play from this seat, whoever's turn it is, or none if it would pass.
 pub fn choose(game: Game, seat: Seat, level: Level) -> Move? {
+  claim before Game.hand(_, holder) { holder == seat }
+
   best_play(game.position, seat, game.hand(seat), level)
 }
 

@@ -1,10 +1,12 @@
 // What a player can type. Case doesn't matter.
 import ./board { Question }
+import ./bot { Level }
 import ./game { Move, Slot, hand_size }
 import ./things { Bag, Thing }
 
 const max_name_size = 16
 const default_room = "main"
+const default_level = Level.hard
 
 // Other players see a name, so it mustn't be able to pass for a message or move their cursor.
 pub type Name = Text where is_name(it)
@@ -20,6 +22,7 @@ pub type Command =
   | hand
   | play(Move)
   | preview(Move)
+  | hint(Level)
   | pass
   | skip
   | why(Question)
@@ -43,6 +46,9 @@ pub fn parse(line: Str) -> Command {
     ["hand"] => :hand
     ["play", ..] => :play(parse_move(words))
     ["try", ..] => :preview(parse_move(words))
+    ["hint"] => :hint(default_level)
+    ["hint", word] if Level.from_name(word) is some(level) => :hint(level)
+    ["hint", ..] => fail usage("hint [easy|hard]")
     ["pass"] => :pass
     ["skip"] => :skip
     ["why", thing, bag] | ["why", thing, "in", bag] =>
@@ -89,6 +95,8 @@ expect parse("play 5 a D l") == :play(Move { slot: 4, bag: 0, named: [3, 11] })
 expect parse("why blue-bell in b") == :why(Question { thing: :trinket(:blue, :bell), bag: 1 })
 expect parse("why C b") == :why(Question { thing: :bag(2), bag: 1 })
 expect parse("try 1 C") == :preview(Move { slot: 0, bag: 2 })
+expect parse(each("hint", "hint hard")) == :hint(:hard)
+expect parse("HINT Easy") == :hint(:easy)
 
 expect parse(
   "play {each("", "1", "0 a", "6 a", "-9223372036854775808 a", "1 m", "1 a red-key")}"

@@ -2,6 +2,7 @@
 // A change runs on a draft, so one that's refused, or that panics, leaves the state as it was.
 import shared_state { SharedState, Table, Tx, Visitor }
 import tasks
+import ./bot { Level }
 import ./cards
 import ./command { Command, Name, Refused }
 import ./game { Foul, Game, Move }
@@ -79,12 +80,8 @@ pub fn Hall.run(edit self, edit tx: Tx, client: Int, command: Command) {
     }
     :hand => @show_hand(edit tx, client)
     :play(move) => @play(edit tx, client, move)
-    :preview(move) => {
-      game = @game_of(client)
-      seat = @seat_of(client)
-      after = game.preview(seat, move) catch foul { fail refusal(game, foul) }
-      @tell(edit tx, client, view.preview(game.position, after, move.bag))
-    }
+    :preview(move) => @tell(edit tx, client, preview(@game_of(client), @seat_of(client), move))
+    :hint(level) => @hint(edit tx, client, level)
     :pass => @pass(edit tx, client)
     :skip => @skip(edit tx, client)
     :why(question) => {
@@ -207,6 +204,25 @@ fn shuffled_deck() -> List<cards.Card> {
   var deck = cards.full_deck()
   for at in 1..deck.size { deck.swap(at, Random.below(at + 1)) }
   deck
+}
+
+fn preview(game: Game, seat: Seat, move: Move) -> Text {
+  after = game.preview(seat, move) catch foul { fail refusal(game, foul) }
+  view.preview(game.position, after, move.bag)
+}
+
+fn Hall.hint(edit self, edit tx: Tx, client: Int, level: Level) {
+  // It weighs just the hand at this client's seat, and tells nobody else.
+  claim before bot.choose(_, seat, _) { is_seat_of(client, seat) }
+  claim before Hall.tell(_, _, told, _) { told == client }
+
+  game = @game_of(client)
+  if game.position.is_over() { fail refusal(game, :game_over) }
+  seat = @seat_of(client)
+  @tell(edit tx, client, match bot.choose(game, seat, level) {
+    some(move) => "Hint: {view.typed(move)}\n{preview(game, seat, move)}"
+    none => "Hint: pass\n"
+  })
 }
 
 fn Hall.play(edit self, edit tx: Tx, client: Int, move: Move) {

@@ -72,7 +72,7 @@ fn any_step(edit rng: random.Rng, hall: Hall) -> Step {
   )
   bags = [move.bag] + move.named + if rng.below(8) == 0 { [Bag(rng.below(12))] } else { [] }
   words = "{move.slot + 1} {bags.map(letter).join(" ")}"
-  line: Text = match rng.below(60) {
+  line: Text = match rng.below(63) {
     0 => return Step { client, typed: none }
     1 => "leave"
     2..=5 => "start"
@@ -81,7 +81,8 @@ fn any_step(edit rng: random.Rng, hall: Hall) -> Step {
     14..=17 => "hand"
     18..=20 => "look"
     21..=23 => "why {letter(rng.below(12))} in {letter(move.bag)}"
-    24..=31 => "try {words}"
+    24..=26 => "hint {Level.all[rng.below(2)].name}"
+    27..=34 => "try {words}"
     else => "play {words}"
   }
 
@@ -181,7 +182,7 @@ test "a client changes only its own game, from its own seat, and only its room h
   play_at_random(each(0..40), (edit _, hall, step, outcome) => {
     expect_seats_match_names(outcome.hall)
     parsed = step.typed else Command.leave
-    is_private = outcome.is_refused or parsed is :look | :hand | :preview(_) | :why(_)
+    is_private = outcome.is_refused or parsed is :look | :hand | :preview(_) | :hint(_) | :why(_)
     room = hall.clients.at(step.client).room else outcome.hall.clients.get(step.client)?.room
     for client in hall.clients.keys().filter(client => client != step.client) {
       is_told = not is_private and room is not none and hall.clients.at(client).room == room
@@ -230,7 +231,7 @@ fn game_after(room: Room, client: Int, parsed: Command) -> Game? {
     :leave => game.leave(seat)
     :why(question) => if not game.position.board.has(question.thing) { return none }
     :join(_, _) | :start => return none
-    :look | :hand | :rules | :help | :quit => {}
+    :look | :hand | :hint(_) | :rules | :help | :quit => {}
   }
 
   game

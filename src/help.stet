@@ -15,6 +15,7 @@ pub const commands = """
                         play 2 A      puts your second card on A
                         play 4 B D    puts your fourth on B, with D in its blank
   try CARD BAG ...    see what that play would do, at any time and in private
+  hint [easy|hard]    ask in private what a bot would do in your place
   why THING in BAG    ask for the reasoning, as in: why red-key in A
   pass                end your turn, and trade your hand for a new one
   skip                end the turn of a player who has taken over three minutes

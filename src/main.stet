@@ -6,13 +6,15 @@ import cli
 import net
 import tasks
 import server/listener
+import ./bot
 import ./game
 import ./hall { Shared }
 import ./privacy  // for its proof
 import ./talk
 
-// Only these functions show a hand or take a turn, and their claims say for whom.
-claim never uses game.Game.hand except [hall.Hall.show_hand]
+// Only these functions read a hand or take a turn, and their claims say for whom.
+claim never uses game.Game.hand except [hall.Hall.show_hand, bot.choose]
+claim never uses bot.choose except [hall.Hall.hint]
 claim never uses game.Game.play except [hall.Hall.run]
 claim never uses game.Game.preview except [hall.Hall.run]
 claim never uses game.Game.pass except [hall.Hall.pass]

@@ -3,7 +3,7 @@
 import unicode/wrapping
 import ./board { Board, Contents }
 import ./cards { Card }
-import ./game { Foul }
+import ./game { Foul, Move }
 import ./position { Position, income }
 import ./things { Bag, Seat, Thing, bags_of, letter, owner }
 
@@ -81,6 +81,11 @@ pub fn preview(position: Position, after: Board, labeled: Bag) -> Text {
   }
 
   text
+}
+
+// Returns the words that a player would type to make this move.
+pub fn typed(move: Move) -> Text {
+  "play {move.slot + 1} {([move.bag] + move.named).map(letter).join(" ")}"
 }
 
 fn changed_bags(was: Contents, now: Contents, labeled: Bag) -> List<Bag> {
