@@ -17,6 +17,8 @@ fn is_name(word: Str) -> Bool {
 
 pub type Command =
   | join(name: Name, room: Name)
+  | seat_bot(name: Name, level: Level)
+  | dismiss(Name)
   | start
   | look
   | hand
@@ -41,6 +43,12 @@ pub fn parse(line: Str) -> Command {
     ["join", name] => :join(parse_name(name), default_room)
     ["join", name, room] => :join(parse_name(name), parse_name(room))
     ["join", ..] => fail usage("join NAME [ROOM]")
+    ["bot", name] => :seat_bot(parse_name(name), default_level)
+    ["bot", name, word] if Level.from_name(word) is some(level) =>
+      :seat_bot(parse_name(name), level)
+    ["bot", ..] => fail usage("bot NAME [easy|hard]")
+    ["dismiss", name] => :dismiss(parse_name(name))
+    ["dismiss", ..] => fail usage("dismiss NAME")
     ["start"] => :start
     ["look"] => :look
     ["hand"] => :hand
@@ -107,3 +115,7 @@ expect parse("join ann attic") == :join("ann", "attic")
 expect parse("join {"a".repeat(17)}") fails Refused { .. }
 expect parse("join a\rb c") fails Refused { .. }
 expect parse("join ann:") fails Refused { .. }
+
+expect parse("BOT Rob Easy") == :seat_bot("rob", :easy)
+expect parse("bot easy") == :seat_bot("easy", :hard)
+expect parse("{each("bot", "dismiss")} {each("", "rob:", "rob easy hard")}") fails Refused { .. }

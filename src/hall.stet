@@ -26,8 +26,14 @@ pub data Outbox { text: Text = "", is_last: Bool = false }
 
 data Client { outbox: Outbox = Outbox {}, room: Name? = none }
 
+type Kind = person(client: Int) | bot(Level)
+
 // Someone who joined after a game ended has no seat until the next one.
-data Member { client: Int, name: Name, seat: Seat? = none }
+data Member { kind: Kind, name: Name, seat: Seat? = none }
+
+fn Member.client(self) -> Int? {
+  if @kind is :person(client) { client } else { none }
+}
 
 // A finished game stays until the next one starts, so that players can still ask about it. Its
 // `turn_began` is when it ended.
@@ -35,7 +41,9 @@ data Room { members: List<Member> = [], game: Game? = none, turn_began: Monotoni
 
 fn Room.is_playing(self) -> Bool { @game is some(game) and not game.position.is_over() }
 
-// A room exists only while it has a member, so the listener's limit on clients bounds both tables.
+fn Room.clients(self) -> List<Int> { @members.filter_map(member => member.client()) }
+
+// A room exists only while it has a person, so the listener's limit on clients bounds both tables.
 pub type Hall {
   clients: Table<Int, Client> = Table(),
   rooms: Table<Text, Room> = Table(),
@@ -73,6 +81,8 @@ pub fn Hall.run(edit self, edit tx: Tx, client: Int, command: Command) {
 
   match command {
     :join(name, room) => @join(edit tx, client, name, room)
+    :seat_bot(name, level) => @seat_bot(edit tx, @room_of(client), name, level)
+    :dismiss(name) => @dismiss(edit tx, @room_of(client), name)
     :start => @start(edit tx, @room_of(client))
     :look => {
       position = @game_of(client).position
@@ -121,7 +131,7 @@ fn Hall.game_of(self, client: Int) -> Game {
 }
 
 fn Hall.seat_of(self, client: Int) -> Seat {
-  member = @rooms.at(@room_of(client)).members.first_where(member => member.client == client)
+  member = @rooms.at(@room_of(client)).members.first_where(member => member.client() == client)
     else panic("a client is a member of its room")
   member.seat else fail Refused { reason: "You haven't been dealt in. Type: start" }
 }
@@ -145,23 +155,53 @@ fn Hall.join(edit self, edit tx: Tx, client: Int, name: Name, room_name: Name) {
     fail Refused { reason: "Room {room_name} is full. Name another: join {name} ROOM" }
   }
 
-  if room.members.any(member => member.name == name) {
+  @clients.at_to_edit(client).room = room_name
+  @admit(edit tx, room_name, Member { kind: :person(client), name })
+}
+
+fn Hall.seat_bot(edit self, edit tx: Tx, room_name: Name, name: Name, level: Level) {
+  room = @rooms.at(room_name)
+  room.check_between_games()
+  if room.members.size >= max_players { fail Refused { reason: "Room {room_name} is full." } }
+  @admit(edit tx, room_name, Member { kind: :bot(level), name })
+}
+
+fn Hall.admit(edit self, edit tx: Tx, room_name: Name, newcomer: Member) {
+  edit room = @rooms.at_to_edit(room_name)
+  if room.members.any(member => member.name == newcomer.name) {
     fail Refused { reason: "Somebody in room {room_name} already has that name." }
   }
 
-  room.members.push(Member { client, name })
+  room.members.push(newcomer)
   names = room.members.map(member => member.name).join(", ")
-  @clients.at_to_edit(client).room = room_name
-  @tell_room(edit tx, room_name, "{name} joined room {room_name}. Here now: {names}.\n")
+  note = if newcomer.kind is :bot(level) { " ({level.name} bot)" } else { "" }
+  @tell_room(
+    edit tx,
+    room_name,
+    "{newcomer.name}{note} joined room {room_name}. Here now: {names}.\n",
+  )
+}
+
+fn Hall.dismiss(edit self, edit tx: Tx, room_name: Name, name: Name) {
+  edit room = @rooms.at_to_edit(room_name)
+  room.check_between_games()
+  at = room.members.find_where(member => member.name == name and member.kind is :bot(_))
+    else fail Refused { reason: "No bot here has that name." }
+  room.members.remove(at)
+  @tell_room(edit tx, room_name, "{name} left.\n")
+}
+
+fn Room.check_between_games(self) {
+  if @is_playing() { fail Refused { reason: "Wait until the game is over." } }
 }
 
 fn Hall.leave(edit self, edit tx: Tx, client: Int, room_name: Name) {
   @clients.at_to_edit(client).room = none
   edit room = @rooms.at_to_edit(room_name)
-  at = room.members.find_where(member => member.client == client)
+  at = room.members.find_where(member => member.client() == client)
     else panic("a client is a member of its room")
   leaver = room.members.remove(at)
-  if room.members.is_empty() { return @rooms.remove(room_name) }
+  if room.clients().is_empty() { return @rooms.remove(room_name) }
   @tell_room(edit tx, room_name, "{leaver.name} left.\n")
 
   if @rooms.at(room_name).game is some(before) and not before.position.is_over() {
@@ -179,7 +219,9 @@ fn Hall.leave(edit self, edit tx: Tx, client: Int, room_name: Name) {
 fn Hall.start(edit self, edit tx: Tx, room_name: Name) {
   edit room = @rooms.at_to_edit(room_name)
   if room.is_playing() { fail Refused { reason: "The game has already started." } }
-  if room.members.size < min_players { fail Refused { reason: "Wait for another player to join." } }
+  if room.members.size < min_players {
+    fail Refused { reason: "Wait for another player to join, or type: bot NAME" }
+  }
 
   // With three or four players the early seats win more often, so a rematch moves everyone along.
   // If the first seat's player has left, the others have moved along already.
@@ -193,7 +235,8 @@ fn Hall.start(edit self, edit tx: Tx, room_name: Name) {
   room.game = game
   @tell_room(edit tx, room_name, "The game begins.\n")
   for member in copy @rooms.at(room_name).members {
-    if member.seat != game.position.mover() { @show_hand(edit tx, member.client) }
+    client = member.client() else continue
+    if member.seat != game.position.mover() { @show_hand(edit tx, client) }
   }
 
   @begin_turn(edit tx, room_name, game)
@@ -273,12 +316,13 @@ fn Hall.end_turn(edit self, edit tx: Tx, room_name: Name, game: Game, news: Str)
 fn Hall.begin_turn(edit self, edit tx: Tx, room_name: Name, game: Game) {
   @rooms.at_to_edit(room_name).turn_began = Clock.monotonic()
   for member in copy @rooms.at(room_name).members {
+    client = member.client() else continue
     if game.position.mover() is some(seat) and member.seat == seat {
-      @tell(edit tx, member.client, "\n{view.whole_board(game.position)}")
-      @show_hand(edit tx, member.client) catch _ { panic("the mover has a game and a seat") }
+      @tell(edit tx, client, "\n{view.whole_board(game.position)}")
+      @show_hand(edit tx, client) catch _ { panic("the mover has a game and a seat") }
     }
 
-    @tell(edit tx, member.client, view.status(game.position))
+    @tell(edit tx, client, view.status(game.position))
   }
 }
 
@@ -297,7 +341,7 @@ fn Hall.show_hand(edit self, edit tx: Tx, client: Int) {
 pub fn Hall.grace_left(self, client: Int, now: MonotonicTime) -> Duration {
   room = @rooms.at(@clients.at(client).room else return 0s)
   has_turn = room.members.any(member => {
-    member.client == client and member.seat == room.game?.position.mover()
+    member.client() == client and member.seat == room.game?.position.mover()
   })
 
   // Someone who joined after `turn_began` has typed since then, and so gains nothing by it.
@@ -322,7 +366,5 @@ fn Hall.tell(edit self, edit tx: Tx, client: Int, text: Str) {
 }
 
 fn Hall.tell_room(edit self, edit tx: Tx, room_name: Str, text: Str) {
-  for client in @rooms.at(room_name).members.map(member => member.client) {
-    @tell(edit tx, client, text)
-  }
+  for client in @rooms.at(room_name).clients() { @tell(edit tx, client, text) }
 }

@@ -230,7 +230,7 @@ fn game_after(room: Room, client: Int, parsed: Command) -> Game? {
     :skip => game.skip()
     :leave => game.leave(seat)
     :why(question) => if not game.position.board.has(question.thing) { return none }
-    :join(_, _) | :start => return none
+    :join(_, _) | :seat_bot(_, _) | :dismiss(_) | :start => return none
     :look | :hand | :hint(_) | :rules | :help | :quit => {}
   }
 
@@ -241,12 +241,14 @@ fn game_after(room: Room, client: Int, parsed: Command) -> Game? {
 fn expect_seats_match_names(hall: Hall) {
   for name in hall.rooms.keys() {
     room = hall.rooms.at(name)
-    expect room.members.map(member => member.client).sorted()
+    expect room.clients().sorted()
       == hall.clients.keys_where((_, client) => client.room == name).sorted()
 
     game = room.game else continue
     for member in room.members {
-      if member.seat is some(seat) { expect seat == seat_by_name(game, member.client) }
+      if member.seat is some(seat) {
+        expect seat == seat_by_name(game, member.client() else continue)
+      }
     }
 
     if room.is_playing() {

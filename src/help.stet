@@ -8,6 +8,9 @@ pub const greeting = """
 
 pub const commands = """
   join NAME [ROOM]    take a seat. Friends who name the same room play together
+  bot NAME [easy|hard]
+                      seat a computer player, which is hard unless you say easy
+  dismiss NAME        remove a bot
   start               deal a game to everyone in the room
   look                show the bags and the scores
   hand                show your cards

@@ -98,7 +98,7 @@ fn cards_in(text: Str) -> List<Text> {
 test "a game needs two players, and each sees only their own hand" with scenarios {
   with_server(() => {
     gather(["ann"])
-    expect send("ann", "start\n") == "! Wait for another player to join.\n"
+    expect send("ann", "start\n") == "! Wait for another player to join, or type: bot NAME\n"
     expect send("ann", "look\n") == "! No game has started. Type: start\n"
 
     gather(["bob"])
@@ -682,5 +682,73 @@ test "a hint needs a game that's still on" with scenarios {
     for name in ["ann", "cy"] {
       expect send(name, "hint\n") == "! The game is over. Type start to play again.\n"
     }
+  })
+}
+
+test "bots are seated and dismissed between games, and share names and seats with people"
+    with scenarios {
+  with_server(() => {
+    taken = "! Somebody in room main already has that name.\n"
+    gather(["ann"])
+    expect send("ann", "bot rob\n") == "rob (hard bot) joined room main. Here now: ann, rob.\n"
+    expect send("ann", "bot ROB easy\nbot ann\n") == taken.repeat(2)
+    expect send("bob", "join rob\n").ends_with(taken)
+    expect send("bob", "bot sam\ndismiss rob\n")
+      == "! Join a room first: join NAME [ROOM]\n".repeat(2)
+    expect send("ann", "bot sam clever\n") == "! Type it like this: bot NAME [easy|hard]\n"
+    expect send("ann", "dismiss\n") == "! Type it like this: dismiss NAME\n"
+    expect send("ann", "dismiss ann\ndismiss sam\n") == "! No bot here has that name.\n".repeat(2)
+
+    expect send("ann", "bot sam easy\n")
+      == "sam (easy bot) joined room main. Here now: ann, rob, sam.\n"
+    expect send("ann", "bot tim\n").starts_with("tim (hard bot) joined")
+    expect send("ann", "bot una\n") == "! Room main is full.\n"
+    expect send("bob", "join bob\n").starts_with("! Room main is full. Name another:")
+    expect send("ann", "dismiss sam\n") == "sam left.\n"
+    expect send("bob", "join bob\n") == "bob joined room main. Here now: ann, rob, tim, bob.\n"
+
+    expect send("bob", "start\n").contains("Your cards, for your bags J, K, L:")
+    _ = receive("ann")
+    expect send("ann", "dismiss rob\ndismiss bob\nbot una\n")
+      == "! Wait until the game is over.\n".repeat(3)
+  })
+}
+
+test "any person may dismiss a bot, which stays when the one who seated it goes" with scenarios {
+  with_server(() => {
+    gather(["ann", "bob"])
+    _ = send("ann", "bot rob\nleave\n")
+    expect send("bob", "dismiss rob\n")
+      == "rob (hard bot) joined room main. Here now: ann, bob, rob.\nann left.\nrob left.\n"
+  })
+}
+
+type Exit = quit | leave | drop | silence
+
+test "a room, its bots and its game go with its last person" with scenarios {
+  with_server(() => {
+    gather(["ann"])
+    _ = send("ann", "bot rob\nbot sam\n{each("start", "")}\n")
+    match each(Exit.all) {
+      :quit => _ = send("ann", "quit\n")
+      :leave => expect send("ann", "leave\n") == "You left the room.\n"
+      :drop => close("ann")
+      :silence => wait(61m)
+    }
+
+    _ = receive("bob")
+    expect send("bob", "join rob\n") == "rob joined room main. Here now: rob.\n"
+    expect send("bob", "look\n") == "! No game has started. Type: start\n"
+    expect send("bob", "start\n") == "! Wait for another player to join, or type: bot NAME\n"
+  })
+}
+
+test "of people and bots who come at once, only four get in" with scenarios {
+  with_server(() => {
+    gather(["p0", "p1"])
+    lines = ["bot rob\n", "bot sam\n", "join p2\n", "join p3\n"]
+    replies = simulate(only: [], () => tasks.map_index(4, i => send("p{i}", lines[i])))
+    expect replies.count(reply => reply.contains("! Room main is full.")) == 2
+    expect replies[0].count(" joined room main.") == 2
   })
 }
