@@ -65,15 +65,26 @@ pub fn Hall.connect(edit self) -> Int {
 }
 
 pub fn Hall.disconnect(edit self, edit tx: Tx, client: Int) {
-  if @clients.at(client).room is some(room) { @leave(edit tx, client, room) }
+  if copy @clients.at(client).room is some(room) {
+    @leave(edit tx, client, room)
+    @move_bots(edit tx, room)
+  }
+
   @clients.remove(client)
 }
 
+// The bots move in the same change as the command, so no other command can come between them.
 pub fn Hall.run(edit self, edit tx: Tx, client: Int, command: Command) {
+  room = @clients.at(client).room
+  @obey(edit tx, client, command)
+  if room is some(name) { @move_bots(edit tx, name) }
+}
+
+fn Hall.obey(edit self, edit tx: Tx, client: Int, command: Command) {
   // A client plays, tries cards and passes only from its own seat.
   claim before Game.play(_, seat, _) { is_seat_of(client, seat) }
   claim before Game.preview(_, seat, _) { is_seat_of(client, seat) }
-  claim before Hall.pass(_, _, passer) { passer == client }
+  claim before Game.pass(_, seat) { is_seat_of(client, seat) }
 
   // Only `leave` gives up a place, the client's own, and only `skip` ends a rival's turn.
   claim before Hall.leave(_, _, leaver, _) { leaver == client and command is :leave }
@@ -89,10 +100,10 @@ pub fn Hall.run(edit self, edit tx: Tx, client: Int, command: Command) {
       @tell(edit tx, client, view.whole_board(position) + view.status(position))
     }
     :hand => @show_hand(edit tx, client)
-    :play(move) => @play(edit tx, client, move)
+    :play(move) => @play(edit tx, @room_of(client), @game_of(client), @seat_of(client), move)
     :preview(move) => @tell(edit tx, client, preview(@game_of(client), @seat_of(client), move))
     :hint(level) => @hint(edit tx, client, level)
-    :pass => @pass(edit tx, client)
+    :pass => @pass(edit tx, @room_of(client), @game_of(client), @seat_of(client))
     :skip => @skip(edit tx, client)
     :why(question) => {
       board = @game_of(client).position.board
@@ -268,23 +279,38 @@ fn Hall.hint(edit self, edit tx: Tx, client: Int, level: Level) {
   })
 }
 
-fn Hall.play(edit self, edit tx: Tx, client: Int, move: Move) {
-  var game = @game_of(client)
-  seat = @seat_of(client)
-  before = game.position.board
-  game.play(seat, move) catch foul { fail refusal(game, foul) }
-  @end_turn(edit tx, @room_of(client), game, view.new_label(before, game.position, move.bag))
+// Takes each bot's turn, up to a person's turn or the game's end.
+fn Hall.move_bots(edit self, edit tx: Tx, room_name: Name) {
+  while @bot_to_move(room_name) is some((seat, level)) {
+    game = @rooms.at(room_name).game else panic("a turn is in a game")
+    match bot.choose(game, seat, level) {
+      some(move) => @play(edit tx, room_name, game, seat, move)
+      none => @pass(edit tx, room_name, game, seat)
+    } catch _ {
+      panic("a bot's move is legal")
+    }
+  }
 }
 
-fn Hall.pass(edit self, edit tx: Tx, client: Int) {
-  claim before Game.pass(_, seat) { is_seat_of(client, seat) }
+// If this room exists and it's a bot's turn there, returns that bot's seat and level.
+fn Hall.bot_to_move(self, room_name: Name) -> (Seat, Level)? {
+  room = try @rooms.get(room_name)
+  seat = try room.game?.position.mover()
+  mover = room.members.first_where(member => member.seat == seat) else panic("the mover is here")
+  if mover.kind is :bot(level) { (seat, level) } else { none }
+}
 
-  var game = @game_of(client)
-  seat = @seat_of(client)
+fn Hall.play(edit self, edit tx: Tx, room_name: Name, take game: Game, seat: Seat, move: Move) {
+  before = game.position.board
+  game.play(seat, move) catch foul { fail refusal(game, foul) }
+  @end_turn(edit tx, room_name, game, view.new_label(before, game.position, move.bag))
+}
+
+fn Hall.pass(edit self, edit tx: Tx, room_name: Name, take game: Game, seat: Seat) {
   game.pass(seat) catch foul { fail refusal(game, foul) }
   @end_turn(
     edit tx,
-    @room_of(client),
+    room_name,
     game,
     "{game.position.players[seat].name} passes, and draws a new hand.\n",
   )

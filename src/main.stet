@@ -14,13 +14,13 @@ import ./talk
 
 // Only these functions read a hand or take a turn, and their claims say for whom.
 claim never uses game.Game.hand except [hall.Hall.show_hand, bot.choose]
-claim never uses bot.choose except [hall.Hall.hint]
-claim never uses game.Game.play except [hall.Hall.run]
-claim never uses game.Game.preview except [hall.Hall.run]
+claim never uses bot.choose except [hall.Hall.hint, hall.Hall.move_bots]
+claim never uses game.Game.play except [hall.Hall.obey, hall.Hall.move_bots]
+claim never uses game.Game.preview except [hall.Hall.obey, game.Game.play]
 claim never uses game.Game.pass except [hall.Hall.pass]
 claim never uses game.Game.skip except [hall.Hall.skip]
-claim never uses hall.Hall.pass except [hall.Hall.run]
-claim never uses hall.Hall.skip except [hall.Hall.run]
+claim never uses hall.Hall.pass except [hall.Hall.obey, hall.Hall.move_bots]
+claim never uses hall.Hall.skip except [hall.Hall.obey]
 
 data Options is cli.Cli {
   listen: net.Address,  // where players connect
