@@ -1,4 +1,5 @@
 // Six clients type at random, in two rooms, and each line is checked against what it may do.
+import clock { FakeRandom }
 import random
 import ./game { Played, with_other_secrets }
 import ./helpers { any_move }
@@ -89,12 +90,29 @@ fn any_step(edit rng: random.Rng, hall: Hall) -> Step {
   Step { client, typed: command.parse(line) }
 }
 
-fn play_at_random(seed: Int, check: fn(edit random.Rng, Hall, Step, Outcome)) {
+// Bots have two names between them, so that a name is often taken, and often there to dismiss.
+fn any_bot_step(edit rng: random.Rng, hall: Hall) -> Step {
+  clients = hall.clients.keys().sorted()
+  name = ["rob", "sam"][rng.below(2)]
+  lines = ["bot {name}", "bot {name} easy", "dismiss {name}", "leave"]
+  Step { client: clients[rng.below(clients.size)], typed: command.parse(lines[rng.below(4)]) }
+}
+
+fn play_at_random(
+  seed: Int,
+  check: fn(edit random.Rng, Hall, Step, Outcome),
+  has_bots: Bool = false,
+) {
   var rng = random.new(seed), hall = Hall {}
   for _ in 0..client_count { _ = hall.connect() }
   for _ in 0..250 {
     if rng.below(10) == 0 { _ = tasks.sleep(3m) }
-    step = any_step(edit rng, hall)
+    step = if has_bots and rng.below(5) == 0 {
+      any_bot_step(edit rng, hall)
+    } else {
+      any_step(edit rng, hall)
+    }
+
     outcome = take_step(hall, step)
     check(edit rng, hall, step, outcome)
     hall = outcome.hall
@@ -102,7 +120,7 @@ fn play_at_random(seed: Int, check: fn(edit random.Rng, Hall, Step, Outcome)) {
 }
 
 test "nothing that a client is sent depends on a rival's hand or on the deck" {
-  play_at_random(each(0..8), expect_no_card_given_away)
+  play_at_random(each(0..8), expect_no_card_given_away, has_bots: each(false, true))
 }
 
 // The commands are generated from their type, so this covers a new one as soon as it's declared.
@@ -111,6 +129,7 @@ test "nothing that a client is sent depends on a rival's hand or on the deck" {
 test "no command gives a hidden card away, or changes a hand that it shouldn't" (
   seed: Int,
   commands: [Command; 64],
+  has_bots: Bool,
 ) {
   play_at_random(seed, (edit rng, reached, _, _) => {
     if rng.below(4) != 0 { return }
@@ -129,13 +148,26 @@ test "no command gives a hidden card away, or changes a hand that it shouldn't" 
       expect_hands_kept(hall, step, outcome)
       hall = outcome.hall
     }
-  })
+  }, has_bots)
+}
+
+// A bot's move may depend on its hand. So a step that sets one moving has to give nothing away with
+// people in the bots' places, and the bots have to be heard just as those people would.
+fn expect_no_card_given_away(edit rng: random.Rng, hall: Hall, step: Step, real: Outcome) {
+  (staffed, stand_ins) = with_stand_ins(hall)
+  staffed_outcome = take_step(staffed, step)
+  if stand_ins.any(stand_in => has_turn(staffed_outcome.hall, stand_in)) {
+    expect_same_in_disguise(edit rng, staffed, step, staffed_outcome)
+    expect_bots_act_as_people(hall, step)
+  } else {
+    expect_same_in_disguise(edit rng, hall, step, real)
+  }
 }
 
 // Takes the step again for each client, in a hall where all that's hidden from it is different.
-fn expect_no_card_given_away(edit rng: random.Rng, hall: Hall, step: Step, real: Outcome) {
+fn expect_same_in_disguise(edit rng: random.Rng, hall: Hall, step: Step, real: Outcome) {
   for viewer, _ in real.heard {
-    if not hall.clients.has(viewer) { continue }
+    if not hall.clients.has(viewer) or is_stand_in(viewer) { continue }
     other = take_step(disguised(edit rng, hall, viewer, step, real.is_refused), step)
     expect apart_from_own_hand(other, viewer) == apart_from_own_hand(real, viewer)
 
@@ -206,6 +238,7 @@ test "only a player's own play or pass changes their hand during a game" {
   play_at_random(
     each(0..40),
     (edit _, hall, step, outcome) => expect_hands_kept(hall, step, outcome),
+    has_bots: each(false, true),
   )
 }
 
@@ -274,7 +307,70 @@ test "whoever comes and goes between games, those who stay move up, and the lead
 
     expect game.position.players.map(player => player.name)
       == in_line.map(member => Text(member.name))
-  })
+  }, has_bots: each(false, true))
+}
+
+// A person who takes a bot's place.
+data StandIn { client: Int, name: Text, level: Level }
+
+fn is_stand_in(client: Int) -> Bool { client < 0 }
+
+fn with_stand_ins(hall: Hall) -> (Hall, List<StandIn>) {
+  var staffed = copy hall, stand_ins = List<StandIn>()
+  for room in hall.rooms.keys().sorted() {
+    for at, member in hall.rooms.at(room).members {
+      :bot(level) = member.kind else continue
+      client = -1 - stand_ins.size
+      stand_ins.push(StandIn { client, name: member.name, level })
+      staffed.clients.put(client, Client { room: Name(room) })
+      staffed.rooms.at_to_edit(room).members[at].kind = :person(client)
+    }
+  }
+
+  (staffed, stand_ins)
+}
+
+fn has_turn(hall: Hall, stand_in: StandIn) -> Bool {
+  game = game_for(hall, stand_in.client) else return false
+  game.position.mover() is some(seat) and game.position.players[seat].name == stand_in.name
+}
+
+test "a bot does just what a person would who typed each hint, and no game waits for one" {
+  play_at_random(each(0..24), (edit _, hall, step, _) => {
+    if step.typed is not some(:dismiss(_)) { expect_bots_act_as_people(hall, step) }
+  }, has_bots: true)
+}
+
+fn expect_bots_act_as_people(hall: Hall, step: Step) {
+  (staffed, stand_ins) = with_stand_ins(hall)
+  real = take_step_with_fixed_shuffle(hall, step)
+  var model = take_step_with_fixed_shuffle(staffed, step)
+  while stand_ins.first_where(stand_in => has_turn(model.hall, stand_in)) is some(mover) {
+    hint = take_step(model.hall, Step { client: mover.client, typed: :hint(mover.level) })
+    typed = command.parse(hint.heard[mover.client].lines()[0].trim_prefix("Hint: ")) catch _ {
+      panic("a hint can be typed")
+    }
+
+    moved = take_step(model.hall, Step { client: mover.client, typed })
+    expect not moved.is_refused
+    model.hall = moved.hall
+    for client, text in moved.heard { model.heard[client].add(text) }
+  }
+
+  for client, text in real.heard { expect text == model.heard[client] }
+  for name in model.hall.rooms.keys() {
+    room = model.hall.rooms.at(name)
+    if room.clients().all(is_stand_in) {
+      expect not real.hall.rooms.has(name)
+    } else {
+      expect real.hall.rooms.at(name).game == room.game
+      expect real.hall.rooms.at(name).turn_began == room.turn_began
+    }
+  }
+}
+
+fn take_step_with_fixed_shuffle(hall: Hall, step: Step) -> Outcome {
+  with Random = FakeRandom { seed: u64(hall.last_client) } { take_step(hall, step) }
 }
 
 // Returns the hall after these steps, in a game for two that's dealt from an unshuffled deck.
