@@ -186,7 +186,7 @@ spec fn is_fair(game: Game, seat: Seat, move: Move) -> Bool {
 }
 
 // It's the player's own bag, and each of the card's blanks names a rival's bag.
-spec fn is_allowed(game: Game, seat: Seat, move: Move) -> Bool {
+pub spec fn is_allowed(game: Game, seat: Seat, move: Move) -> Bool {
   3 * seat <= move.bag < 3 * seat + 3
     and move.named.size == game.hands[seat][move.slot].blank_count()
     and every named in move.named {

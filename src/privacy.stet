@@ -1,6 +1,7 @@
 // Proves that nothing a game gives out depends on a card that's still hidden. Nothing calls this
 // code.
 import ./board { Board }
+import ./bot { Level }
 import ./game { Foul, Game, Move }
 import ./position { Position }
 import ./things { Seat }
@@ -45,4 +46,10 @@ pub fn hidden_cards_change_nothing(a: Game, b: Game, seat: Seat, action: Action)
   }
 
   proof_only(in_a == in_b)
+}
+
+// A bot's move, or a hint, depends on no other hand and not on the deck.
+pub proof fn bots_never_peek(a: Game, b: Game, seat: Seat, level: Level) {
+  require a.position == b.position, a.hand(seat) == b.hand(seat)
+  claim bot.choose(a, seat, level) == bot.choose(b, seat, level)
 }
