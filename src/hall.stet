@@ -65,6 +65,8 @@ pub fn Hall.connect(edit self) -> Int {
 }
 
 pub fn Hall.disconnect(edit self, edit tx: Tx, client: Int) {
+  claim if (old @clients).at(client).room is some(room) { @bot_to_move(room) is none }
+
   if copy @clients.at(client).room is some(room) {
     @leave(edit tx, client, room)
     @move_bots(edit tx, room)
@@ -75,6 +77,11 @@ pub fn Hall.disconnect(edit self, edit tx: Tx, client: Int) {
 
 // The bots move in the same change as the command, so no other command can come between them.
 pub fn Hall.run(edit self, edit tx: Tx, client: Int, command: Command) {
+  claim before Hall.obey(_, _, asker, asked) { asker == client and asked == command }
+
+  // The client's room isn't left waiting for a bot.
+  claim if succeeds and (old @clients).at(client).room is some(name) { @bot_to_move(name) is none }
+
   room = @clients.at(client).room
   @obey(edit tx, client, command)
   if room is some(name) { @move_bots(edit tx, name) }
@@ -266,9 +273,12 @@ fn preview(game: Game, seat: Seat, move: Move) -> Text {
 }
 
 fn Hall.hint(edit self, edit tx: Tx, client: Int, level: Level) {
-  // It weighs just the hand at this client's seat, and tells nobody else.
-  claim before bot.choose(_, seat, _) { is_seat_of(client, seat) }
+  // It weighs just the hand at this client's seat, at the level asked for, and tells nobody else.
+  claim before bot.choose(_, seat, asked) { is_seat_of(client, seat) and asked == level }
   claim before Hall.tell(_, _, told, _) { told == client }
+
+  // Asking changes no room, and so no game.
+  claim identical(@rooms, old @rooms)
 
   game = @game_of(client)
   if game.position.is_over() { fail refusal(game, :game_over) }
@@ -281,6 +291,16 @@ fn Hall.hint(edit self, edit tx: Tx, client: Int, level: Level) {
 
 // Takes each bot's turn, up to a person's turn or the game's end.
 fn Hall.move_bots(edit self, edit tx: Tx, room_name: Name) {
+  claim @bot_to_move(room_name) is none
+
+  // It moves only for a bot whose turn it is, and makes just the move that its level chooses.
+  claim before bot.choose(_, seat, level) {
+    last Hall.bot_to_move(_, room_name) returned some((seat, level))
+  }
+
+  claim before Game.play(game, seat, move) { last bot.choose(game, seat, _) returned some(move) }
+  claim before Game.pass(game, seat) { last bot.choose(game, seat, _) returned none }
+
   while @bot_to_move(room_name) is some((seat, level)) {
     game = @rooms.at(room_name).game else panic("a turn is in a game")
     match bot.choose(game, seat, level) {
