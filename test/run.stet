@@ -1,5 +1,6 @@
 // Plays fifty four-player games at once against the built server, whose path is in PROGRAM, and
-// then asks for the reasoning behind every verdict of each.
+// then asks for the reasoning behind every verdict of each. Then twenty people each play three
+// bots.
 import exec
 import net
 import settings
@@ -7,6 +8,7 @@ import tasks
 import unix
 
 const room_count = 50
+const bot_room_count = 20
 const letters = "ABCDEFGHIJKL"
 
 const trinkets: List<Text> =
@@ -55,6 +57,29 @@ fn play_game(port: net.Port, room: Int) {
   }
 }
 
+// Follows every hint through two games. In each, the bots once make six moves in a row.
+fn play_bots(port: net.Port, room: Int) {
+  client = net.connect("127.0.0.1", port)
+  _ = ask(client, "join ann bots-{room}\nbot rob\nbot sam\nbot tim easy")
+  for _ in 0..2 {
+    var heard = ask_in_time(client, "start")
+    for _ in 0..8 {
+      hint = ask_in_time(client, "hint")
+      heard = ask_in_time(client, hint.lines()[0].trim_prefix("Hint: "))
+    }
+
+    if not heard.contains("The game is over") { panic("the game with bots didn't end") }
+  }
+}
+
+fn ask_in_time(client: net.Conn, line: Str) -> Text {
+  began = Clock.monotonic()
+  reply = ask(client, line)
+  took = Clock.monotonic() - began
+  if took > 2s { panic("{line} took {took}") }
+  reply
+}
+
 fn main() {
   program = Env.get("PROGRAM") else panic("PROGRAM isn't set")
   port = settings.port("PORT") else panic("PORT isn't set")
@@ -64,6 +89,7 @@ fn main() {
   if Exec.stream(server, :output)?.next() is none { panic("the server didn't start") }
 
   _ = tasks.map_index(room_count, room => play_game(port, room))
+  _ = tasks.map_index(bot_room_count, room => play_bots(port, room))
 
   // On Windows, :term is a kill.
   stopped = exec.stop(server, :term, 10s)
