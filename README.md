@@ -7,16 +7,19 @@ A card game for two to four players, where bags collect things by written labels
     stet build
     tmp/main --listen 127.0.0.1:7000
 
-Each player connects with any line-by-line client, such as `nc 127.0.0.1 7000`, and types `join NAME`. Then anyone types `start`. Games are kept in memory, and there are no passwords or encryption. A name that's hard to guess is all that keeps strangers out of a room.
+Each player connects with any line-by-line client, such as `nc 127.0.0.1 7000`, and types `join NAME`. Then anyone types `start`. To play alone, type `join ann`, then `bot rob`, then `start`. Games are kept in memory, and there are no passwords or encryption. A name that's hard to guess is all that keeps strangers out of a room.
 
 | Type | To |
 |-|-|
 | `join NAME [ROOM]` | take a seat. Those who name the same room, or none, play together |
+| `bot NAME [easy\|hard]` | seat a computer player between games. It's hard unless you say easy |
+| `dismiss NAME` | remove a bot between games |
 | `start` | deal a game to everyone in the room |
 | `look`, `hand` | see the bags and scores, or your cards |
 | `play 2 A` | put your second card on your bag A |
 | `play 4 B D` | put your fourth card on B, with a rival's bag D in its blank |
 | `try 4 B D` | see what that would do, in private and at any time |
+| `hint [easy\|hard]` | ask in private what a bot would do in your place, even out of turn |
 | `why red-key in A` | ask for the reasoning about any trinket or bag |
 | `pass` | end your turn, and trade your hand for a new one |
 | `skip` | end the turn of a player who has taken over three minutes. They keep their hand |
@@ -50,6 +53,15 @@ After each round, all your bags score: **+1** for a sure trinket, **+2** for a s
 
 So "everything not in D" makes A worth 21 while D is empty, until D's owner labels it "everything in A", and both drop to -15.
 
+## How a bot chooses
+
+A bot moves as soon as its turn comes. It weighs every legal play by the totals a round that `try` shows, and sees only the board and its own hand. A hint is chosen in the same way, from your hand.
+
+- **Easy** wants the highest total for itself.
+- **Hard** wants the widest margin: its total, less the highest total of any rival who is still here. Among equal margins it wants the highest total for itself.
+- Ties go to the lowest card number, then to the earliest letter for its own bag, for the first blank, and for the second.
+- It passes unless some play is strictly better, by its level's measure, than the board as it stands.
+
 ## What's proved, and what's tested
 
 The proofs cover every input, for calls that return. That the server never panics isn't proved. A panic ends one connection, and drops the change that it was making.
@@ -76,15 +88,25 @@ These stop short of the words. That `takes` says what's printed on each card is 
 **A hand is private.** This much is proved:
 
 - What a try, a play, a pass, a skip or leaving shows, whether a board, a position or a refusal, depends on no card in the deck or in any hand, apart from the one that's tried or played (src/privacy.stet). A new game's position doesn't depend on the shuffle.
-- The server reads a hand out of a game in one function, which reads it for the seat that it looked up for a client, and tells only that client. It plays, tries and passes only from the seat that it looked up for the client who asked, and skips a turn only for `skip`. `leave` removes only the client who typed it.
+- The server reads a hand out of a game only to show it, or to choose a move from it. To show a hand or give a hint, it reads the one at the seat that it looked up for a client, and tells only that client. A client's command plays, tries and passes only from the seat that was looked up for that client, and skips a turn only for `skip`. `leave` removes only the client who typed it.
 
-Looking up that seat is only tested, and so is sending a try's result or a refusal to nobody else. The server can call only the methods of `Game` that are covered above, since package.stet makes a call of any other a compile error. That the methods it allows are those in the proof is for a reader to check. src/hall.tests also has six clients type at random, repeats each line with all the cards that one client can't see changed, and checks that it's sent the same text, apart from the cards that it draws. It does the same with commands that are generated from the `Command` type, so a new command is tested without being listed. The shuffle takes each swap from the system's unpredictable numbers, which is only tested. Nothing checks timing.
+Looking up that seat is only tested, and so is sending a try's result or a refusal to nobody else. The server can call only the methods of `Game` that are covered above, since package.stet makes a call of any other a compile error. That the methods it allows are those in the proof is for a reader to check. src/hall.tests also has six clients type at random, repeats each line with all the cards that one client can't see changed, and checks that it's sent the same text, apart from the cards that it draws. It does the same with commands that are generated from the `Command` type, so a new command is tested without being listed. A bot's move may depend on its hand, so where one moves, that check is made with a person in its place. The shuffle takes each swap from the system's unpredictable numbers, which is only tested. Nothing checks timing.
+
+**Bots and hints** get their moves from one function, and this much is proved:
+
+- A chosen play is legal, and strictly better by its level's measure than the board as it stands. No legal play beats the choice, whether that's a play or a pass.
+- The choice depends on no other hand, and not on the deck.
+- A hint is chosen for the level that was asked for, and changes no room or game.
+- A bot plays or passes just as that function chose for its seat and level, and through the same moves of `Game` as a person, so the rules above bind it.
+- Once a command has been carried out, or a connection has ended, it's not a bot's turn in the room that the client was in.
+
+The order of ties is only tested, against a slow model that tries all that a player could type and reads the totals from `try`'s words. So are the words of a hint, looking up a room's game and which bot's turn it is, and that the bots' moves come to an end. In random games, each step is repeated with people in the bots' places who type each hint, and everyone has to hear the same text.
 
 **Only tested:**
 
 - The wording of the reasoning, and that following an unsettled thing's needs leads to a circle with a "not" in it. On hundreds of boards, every step of every answer is read back from its words, and checked against the board and the slow model.
 - The wording of the board, a try and the scoring. Through games of random moves, they're read back and checked against each other and against the answers to `why`.
-- The server: reading commands, rooms, the seats in each new game, when `skip` is allowed, that a leaver gives up their own seat, that a refused line changes nothing, that a shutdown names no winner, when a client is dropped for silence and that a waiting player isn't, and how it copes with players who act at once, drop out or stop reading. On the built program, test/run.stet plays fifty games at once, and test/crowd.stet fills the server with clients that have stopped reading.
+- The server: reading commands, rooms, seating and dismissing bots, the seats in each new game, when `skip` is allowed, that a leaver gives up their own seat, that a refused line changes nothing, that a shutdown names no winner, when a client is dropped for silence and that a waiting player isn't, and how it copes with players who act at once, drop out or stop reading. On the built program, test/run.stet plays fifty games at once, then twenty with three bots each, whose moves have to come within two seconds, and test/crowd.stet fills the server with clients that have stopped reading.
 
 ## The code
 
@@ -95,5 +117,6 @@ Looking up that seat is only tested, and so is sending a try's result or a refus
 | board.stet, meaning.stet | the rules that labels are turned into, and what each label means |
 | position.stet, turns.stet | what everyone may know of a game, and the rules for turns and scores |
 | game.stet, privacy.stet | the hands, the deck and the moves, and the proof that they give no card away |
+| bot.stet | how a bot or a hint chooses a move |
 | view.stet, reasoning.stet, help.stet | what players read |
 | command.stet, hall.stet, talk.stet, main.stet | what players type, the rooms, a connection, and the listener |

@@ -3,13 +3,15 @@
 pub const greeting = """
   Welcome to The Bag of All Bags, a card game for two to four players.
   Type rules to learn it, help for the commands, or join NAME to play.
+  To play alone, join, seat a computer player with bot NAME, and type start.
 
   """
 
 pub const commands = """
   join NAME [ROOM]    take a seat. Friends who name the same room play together
   bot NAME [easy|hard]
-                      seat a computer player, which is hard unless you say easy
+                      seat a computer player, which is hard unless you say easy.
+                      To play alone: join ann, then bot rob, then start
   dismiss NAME        remove a bot
   start               deal a game to everyone in the room
   look                show the bags and the scores

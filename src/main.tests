@@ -321,6 +321,14 @@ test "the help and the rules can be read before joining, and the help lists real
   })
 }
 
+test "the greeting and the help say how to play alone" with scenarios {
+  with_server(() => {
+    for text in [receive("ann"), send("ann", "help\n")] {
+      expect text.contains("To play alone") and text.contains("bot NAME")
+    }
+  })
+}
+
 test "there's no command to peek at the deck" with scenarios {
   with_server(() => {
     begin(["ann", "bob"])
