@@ -62,6 +62,8 @@ A bot moves as soon as its turn comes. It weighs every legal play by the totals 
 - Ties go to the lowest card number, then to the earliest letter for its own bag, for the first blank, and for the second.
 - It passes unless some play is strictly better, by its level's measure, than the board as it stands.
 
+A choice usually takes about 2 ms, and the slowest hand that was measured took 60 ms. All rooms share one core, so if more than about a hundred set three bots moving at the same instant, the last of them wait over two seconds.
+
 ## What's proved, and what's tested
 
 The proofs cover every input, for calls that return. That the server never panics isn't proved. A panic ends one connection, and drops the change that it was making.
