@@ -1,7 +1,7 @@
 # Notes
 
 ## Open questions about the spec
-1. **Does a hard bot play a card that keeps its margin and raises its own total?** Today it does, since its measure is taken to be the margin and then its total, against the board as it stands as well as between plays. The alternative is to pass unless the margin itself gets wider.
+1. **Should `history` show the hand that a rival traded in?** The ticket for `history` asks for "the hand that a pass traded in", but rules 6 and 9 keep a rival's hand and the deck from me, and the ticket doesn't lift them. Those five cards were never played, and may be drawn again. So today I'm shown only the hands that I traded in, even after the game, and a rival's or a bot's pass is just its one line. To show them all, rules 6 and 9 would need an exception for traded hands.
 
 ## Rules that must always hold
 1. Nothing is in a bag unless that follows from the labels without assuming itself.
@@ -18,7 +18,9 @@
 12. I never lose my seat for silence while I'm waiting for someone else to move. A line that I leave unfinished for an hour isn't silence, and does end my connection.
 13. A bot never cheats. It makes just the move that `hint` at its level would give me in its place, and that depends on no other hand and not on the deck.
 14. A hinted play is legal, no legal play beats it by that level's measure, and asking changes nothing.
-15. A bot is bound by every rule of the game that binds me, and a game is never left waiting for one. Bots finish all their moves before the room's next command is answered, and within two seconds.
+15. A bot is bound by every rule of the game that binds me, and a game is never left waiting for one. Bots finish all their moves before the room's next command is answered, and within two seconds under the load that README.md gives.
+16. The history lists each turn of the game once, in the order taken, and all that it says is true.
+17. Asking for the history changes nothing, and only I get the reply.
 
 ## Other rules that a player would notice
 - A thing that could only get in by assuming itself is out, and costs nothing, so a bag of "every bag that holds itself" doesn't hold itself.
@@ -31,6 +33,7 @@
 - Bots and people share one set of names. `dismiss` of a word that couldn't be a name is refused as `join` would refuse it, and `bot easy` seats a hard bot named easy.
 - `bot` is refused first for a game in progress, then for a full room, and then for a name that's taken.
 - While a person remains in a room, its bots are players who are still here. Once its last person has gone, the room, its bots and its game are gone too.
+- A hard bot plays a card that keeps its margin and raises its own total, rather than pass.
 - After a game, `hint` says that it's over, even to someone who wasn't dealt in.
 - Leaving, quitting and a dropped connection all forfeit. The player's bags keep their labels and can still be named, but stop scoring. The last player left wins at once, and that round isn't scored.
 - A shutdown or a restart ends every game with no winner, and nobody forfeits by it.
@@ -38,6 +41,7 @@
 - Players who tie share the win.
 - Seats go by the order of joining. For each later game in the room, those who stayed move up, newcomers sit after them, and whoever had the first seat goes last. A player who leaves and comes back is a newcomer. All of that goes for bots too.
 - A finished game can be looked at and asked about until the next one starts.
+- In the history, a traded hand belongs to a seat and not to a name. Someone who joins after the game is shown none, even if they played in it or take a player's name.
 - A covered label, or a hand that's traded in, goes under the deck in order. Counting cards is fair, since `rules` tells everyone so.
 - Two blanks may name the same bag.
 - A step about an unsettled thing gives all that one way into the bag needs, and says which of that is sure and which is unsettled. The steps after it follow its first unsettled need, which it names if there are several. Sure needs get no steps.
