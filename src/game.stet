@@ -1,4 +1,5 @@
-// One game, and the moves that can be made in it. Only this module can read the hands and the deck.
+// One game, and the moves that can be made in it. Only this module can read the hands, the deck and
+// the hands that were traded in.
 import ./board { Board }
 import ./cards { Card, Label }
 import ./position { Position, are_scores_due, is_after_leaving, is_after_turn }
@@ -13,6 +14,7 @@ pub type Game {
   pub readonly position: Position,
   hands: List<List<Card>>,  // by seat
   deck: List<Card>,         // with its top card first
+  turns: List<Turn> = [],   // oldest first
 }
   claim @hands.size == @position.players.size
   claim every hand in @hands { hand.size == hand_size }
@@ -30,6 +32,15 @@ pub type Game {
 
 // Put the card in `slot` on `bag`, with `named` in its blanks.
 pub data Move { slot: Slot, bag: Bag, named: List<Bag> = [] }
+
+// A turn that has been taken. Rounds count from 1.
+pub data Turn { round: Int, seat: Seat, deed: Deed }
+
+// `covered` and `traded` are what went under the deck, in order.
+pub type Deed =
+  | played(bag: Bag, label: Label, covered: Card?)
+  | passed(traded: List<Card>)
+  | skipped
 
 pub type Foul =
   | game_over
@@ -52,6 +63,18 @@ pub fn Game.new(names: [Text], deck: [Card]) -> Game {
 
 // Only the player in this seat may be shown the result.
 pub fn Game.hand(self, seat: Seat) -> [Card] { @hands[seat] }
+
+// Returns the turns so far, as the player in this seat may be shown them, or with none, as anyone
+// may. A hand that's traded in was never played, so it stays its owner's secret.
+pub fn Game.history(self, reader: Seat?) -> List<Turn> {
+  @turns.map(turn => {
+    if turn.deed is :passed(_) and turn.seat != reader {
+      Turn { ..turn, deed: :passed([]) }
+    } else {
+      turn
+    }
+  })
+}
 
 // Returns the board as it would be after this move, whoever's turn it is.
 pub fn Game.preview(self, seat: Seat, move: Move) -> Board fails Foul {
@@ -111,10 +134,12 @@ pub fn Game.play(edit self, seat: Seat, move: Move) fails Foul {
 
   @check_turn(seat)
   after = @preview(seat, move)
-  if @position.board.labels[move.bag] is some(covered) { @deck.push(covered.card) }
+  label = Label { card: @hands[seat][move.slot], named: move.named }
+  covered = @position.board.labels[move.bag]?.card
+  if covered is some(card) { @deck.push(card) }
   @hands[seat][move.slot] = @deck.remove(0)
   @position.relabel(after)
-  @position.finish_turn()
+  @finish_turn(:played(move.bag, label, covered))
 }
 
 // Leaves the labels alone, and trades the whole hand for a new one.
@@ -130,6 +155,7 @@ pub fn Game.pass(edit self, seat: Seat) fails Foul {
   claim if succeeds { is_after_turn(old @position, @position) }
 
   @check_turn(seat)
+  traded = copy @hands[seat]
   spec pile = @deck + @hands[seat]
   spec deck_size = @deck.size
   for slot, edit card in @hands[seat] {
@@ -139,7 +165,7 @@ pub fn Game.pass(edit self, seat: Seat) fails Foul {
     card = @deck.remove(0)
   }
 
-  @position.finish_turn()
+  @finish_turn(:passed(traded))
 }
 
 // Ends the mover's turn for them. They keep their hand, since they may be choosing from it.
@@ -148,7 +174,7 @@ pub fn Game.skip(edit self) {
   claim @position.board == old @position.board
   claim is_after_turn(old @position, @position)
 
-  @position.finish_turn()
+  @finish_turn(:skipped)
 }
 
 pub fn Game.leave(edit self, seat: Seat) {
@@ -166,6 +192,12 @@ pub fn Game.leave(edit self, seat: Seat) {
 fn Game.check_turn(self, seat: Seat) fails Foul {
   mover = @position.mover() else fail Foul.game_over
   if mover != seat { fail Foul.out_of_turn(mover) }
+}
+
+fn Game.finish_turn(edit self, take deed: Deed) {
+  seat = @position.mover() else panic("a turn is someone's")
+  @turns.push(Turn { round: @position.rounds_scored + 1, seat, deed })
+  @position.finish_turn()
 }
 
 // How many of this card there are in the deck, in the hands and on the bags.

@@ -23,8 +23,9 @@ fn pass_turn(edit game: Game) -> Seat {
   seat
 }
 
-// Returns the game with each card in the deck and the hands drawn afresh, apart from one whole
-// hand. A card that's being played stays too, or if it's refused, keeps just its number of blanks.
+// Returns the game with each card in the deck, the hands and the traded hands drawn afresh, apart
+// from the viewer's. A card that's being played stays too, or if it's refused, keeps just its
+// number of blanks.
 pub fn with_other_secrets(
   edit rng: random.Rng,
   real: Game,
@@ -34,6 +35,12 @@ pub fn with_other_secrets(
   pack = cards.full_deck()
   var game = copy real
   for edit card in game.deck { card = pack[rng.below(pack.size)] }
+  for edit turn in game.turns {
+    if turn.deed is :passed(traded) and turn.seat != viewer {
+      turn.deed = :passed(traded.map(_ => pack[rng.below(pack.size)]))
+    }
+  }
+
   for seat, edit hand in game.hands {
     if viewer == seat { continue }
     for slot, edit card in hand {
@@ -143,4 +150,34 @@ test "no card is lost or made in a game of random moves" {
 
     expect game.hands.all(hand => hand.size == hand_size)
   }
+}
+
+test "each play, pass and skip is recorded, and only its owner is shown a traded hand" {
+  var game = stacked(2, duel)
+  game.play(0, Move { slot: 0, bag: 0, named: [3] })
+  game.skip()
+  game.pass(1)
+  game.play(0, Move { slot: 1, bag: 0 })
+
+  reader: Seat? = each(none, 0, 1)
+  expect game.history(reader) == [
+    Turn { round: 1, seat: 0, deed: :played(0, Label { card: :outside, named: [3] }, none) },
+    Turn { round: 1, seat: 1, deed: :skipped },
+    Turn { round: 2, seat: 1, deed: :passed(if reader == 1 { duel[5..] } else { [] }) },
+    Turn { round: 2, seat: 0, deed: :played(0, Label { card: :colored(:red) }, :outside) },
+  ]
+}
+
+test "a try, a foul and leaving aren't turns, even if the leaver ends a round" {
+  var game = stacked(3, duel)
+  _ = game.preview(0, Move { slot: 1, bag: 0 })
+  expect game.play(0, Move { slot: 1, bag: 3 }) fails :not_your_bag(3)
+  expect game.pass(1) fails :out_of_turn(0)
+  expect game.history(0) == []
+
+  game.skip()
+  game.skip()
+  game.leave(2)
+  game.skip()
+  expect game.history(0).map(turn => (turn.round, turn.seat)) == [(1, 0), (1, 1), (2, 1)]
 }
