@@ -6,4 +6,4 @@ limits src/main.stet
 
   // Any other function of a game could give a card away, so the server can't call it. Before you
   // add one here, add it to the proof in src/privacy.stet. `with_card` needs none, as it's given no game.
-  only src/game may use src/game.stet except src/game.Game.new, src/game.Game.hand, src/game.Game.preview, src/game.Game.play, src/game.Game.pass, src/game.Game.skip, src/game.Game.leave, src/game.with_card
+  only src/game may use src/game.stet except src/game.Game.new, src/game.Game.hand, src/game.Game.history, src/game.Game.preview, src/game.Game.play, src/game.Game.pass, src/game.Game.skip, src/game.Game.leave, src/game.with_card

@@ -21,6 +21,7 @@ pub type Command =
   | dismiss(Name)
   | start
   | look
+  | history
   | hand
   | play(Move)
   | preview(Move)
@@ -51,6 +52,7 @@ pub fn parse(line: Str) -> Command {
     ["dismiss", ..] => fail usage("dismiss NAME")
     ["start"] => :start
     ["look"] => :look
+    ["history"] => :history
     ["hand"] => :hand
     ["play", ..] => :play(parse_move(words))
     ["try", ..] => :preview(parse_move(words))

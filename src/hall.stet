@@ -106,6 +106,7 @@ fn Hall.obey(edit self, edit tx: Tx, client: Int, command: Command) {
       position = @game_of(client).position
       @tell(edit tx, client, view.whole_board(position) + view.status(position))
     }
+    :history => @show_history(edit tx, client)
     :hand => @show_hand(edit tx, client)
     :play(move) => @play(edit tx, @room_of(client), @game_of(client), @seat_of(client), move)
     :preview(move) => @tell(edit tx, client, preview(@game_of(client), @seat_of(client), move))
@@ -149,9 +150,13 @@ fn Hall.game_of(self, client: Int) -> Game {
 }
 
 fn Hall.seat_of(self, client: Int) -> Seat {
+  @find_seat(client) else fail Refused { reason: "You haven't been dealt in. Type: start" }
+}
+
+fn Hall.find_seat(self, client: Int) -> Seat? {
   member = @rooms.at(@room_of(client)).members.first_where(member => member.client() == client)
     else panic("a client is a member of its room")
-  member.seat else fail Refused { reason: "You haven't been dealt in. Type: start" }
+  member.seat
 }
 
 // Whether `seat_of` has given this seat for this client, earlier in the same call.
@@ -380,6 +385,11 @@ fn Hall.show_hand(edit self, edit tx: Tx, client: Int) {
   game = @game_of(client)
   seat = @seat_of(client)
   @tell(edit tx, client, view.hand(seat, game.hand(seat)))
+}
+
+fn Hall.show_history(edit self, edit tx: Tx, client: Int) {
+  game = @game_of(client)
+  @tell(edit tx, client, view.history(game.position, game.history(@find_seat(client))))
 }
 
 // Returns how much longer a client may stay, however long ago its last input was. Whatever makes

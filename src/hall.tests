@@ -264,7 +264,7 @@ fn game_after(room: Room, client: Int, parsed: Command) -> Game? {
     :leave => game.leave(seat)
     :why(question) => if not game.position.board.has(question.thing) { return none }
     :join(_, _) | :seat_bot(_, _) | :dismiss(_) | :start => return none
-    :look | :hand | :hint(_) | :rules | :help | :quit => {}
+    :look | :history | :hand | :hint(_) | :rules | :help | :quit => {}
   }
 
   game

@@ -15,6 +15,8 @@ pub const commands = """
   dismiss NAME        remove a bot
   start               deal a game to everyone in the room
   look                show the bags and the scores
+  history             list the turns so far, and the cards that you saw go under
+                      the deck
   hand                show your cards
   play CARD BAG ...   label your bag, and name a rival's bag for each _
                         play 2 A      puts your second card on A

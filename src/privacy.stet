@@ -2,14 +2,15 @@
 // code.
 import ./board { Board }
 import ./bot { Level }
-import ./game { Foul, Game, Move }
+import ./game { Foul, Game, Move, Turn }
 import ./position { Position }
 import ./things { Seat }
 
-// All that can be done to a game, apart from `Game.hand`. package.stet rules out any other method.
+// All that can be done to a game, apart from `Game.hand` and `Game.history`. package.stet rules out
+// any other method.
 pub type Action = preview(Move) | play(Move) | pass | skip | leave
 
-// Every reply is made from one of these, from a Position, or from the reader's own hand.
+// Every reply is made from one of these, from a Position, or from the reader's own hand or history.
 type Outcome = shown(Board) | moved(Position) | refused(Foul)
 
 inline fn outcome(take game: Game, seat: Seat, action: Action) -> Outcome fails nothing {
@@ -45,6 +46,43 @@ pub fn hidden_cards_change_nothing(a: Game, b: Game, seat: Seat, action: Action)
     prove if action is :pass { in_a == in_b }
   }
 
+  proof_only(in_a == in_b)
+}
+
+inline fn history_after(take game: Game, seat: Seat, action: Action, reader: Seat?) -> List<Turn>
+    fails nothing {
+  match action {
+    :preview(_) => {}
+    :play(move) => game.play(seat, move) catch _ {}
+    :pass => game.pass(seat) catch _ {}
+    :skip => game.skip()
+    :leave => game.leave(seat)
+  }
+
+  game.history(reader)
+}
+
+// Every history begins empty. Two games that look the same to a reader, histories included, still
+// have the same history after any action, whatever is in their decks and hands. Only a card that's
+// being played has to match, or a hand that the reader is trading in.
+pub fn history_gives_no_card_away(
+  a: Game,
+  b: Game,
+  seat: Seat,
+  action: Action,
+  reader: Seat?,
+) -> ProofOnly<Bool> fails nothing {
+  claim result
+
+  if a.position != b.position or a.history(reader) != b.history(reader) { return proof_only(true) }
+  if action is :play(move) and a.hand(seat)[move.slot] != b.hand(seat)[move.slot] {
+    return proof_only(true)
+  }
+
+  if action is :pass and seat == reader and a.hand(seat) != b.hand(seat) { return proof_only(true) }
+
+  in_a = history_after(a, seat, action, reader)
+  in_b = history_after(b, seat, action, reader)
   proof_only(in_a == in_b)
 }
 

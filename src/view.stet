@@ -2,8 +2,8 @@
 // or the deck.
 import unicode/wrapping
 import ./board { Board, Contents }
-import ./cards { Card }
-import ./game { Foul, Move }
+import ./cards { Card, Label }
+import ./game { Deed, Foul, Move, Turn }
 import ./position { Position, income }
 import ./things { Bag, Seat, Thing, bags_of, letter, owner }
 
@@ -53,8 +53,7 @@ pub fn hand(seat: Seat, held: [Card]) -> Text {
 // Announces a bag's new label, and what that did to every bag's worth.
 pub fn new_label(before: Board, position: Position, labeled: Bag) -> Text {
   label = position.board.labels[labeled] else panic("the bag was just labeled")
-  var text =
-    "{position.players[owner(labeled)].name} labels {letter(labeled)} \"{label.phrase()}\".\n"
+  var text = labeling(position.players[owner(labeled)].name, labeled, label)
   was = before.work_out()
   now = position.board.work_out()
   for bag in changed_bags(was, now, labeled) {
@@ -67,6 +66,34 @@ pub fn new_label(before: Board, position: Position, labeled: Bag) -> Text {
 
   text
 }
+
+fn labeling(name: Str, bag: Bag, label: Label) -> Text {
+  "{name} labels {letter(bag)} \"{label.phrase()}\".\n"
+}
+
+pub fn history(position: Position, turns: [Turn]) -> Text {
+  if turns.is_empty() { return "No turn has been taken yet.\n" }
+  var text = ""
+  for round in turns.chunks_by(turn => turn.round) {
+    text.add("Round {round[0].round}:\n")
+    for turn in round {
+      text.add(one_turn(position.players[turn.seat].name, turn.deed))
+    }
+  }
+
+  text
+}
+
+fn one_turn(name: Str, deed: Deed) -> Text {
+  match deed {
+    :played(bag, label, covered) =>
+      "  {labeling(name, bag, label)}{covered.map(under_the_deck) else ""}"
+    :passed(traded) => "  {name} passes.\n{traded.map(under_the_deck).join("")}"
+    :skipped => "  {name} is skipped.\n"
+  }
+}
+
+fn under_the_deck(card: Card) -> Text { "    under the deck: {card.phrase()}\n" }
 
 // Shows what a move would do, without making it.
 pub fn preview(position: Position, after: Board, labeled: Bag) -> Text {
