@@ -73,7 +73,7 @@ fn any_step(edit rng: random.Rng, hall: Hall) -> Step {
   )
   bags = [move.bag] + move.named + if rng.below(8) == 0 { [Bag(rng.below(12))] } else { [] }
   words = "{move.slot + 1} {bags.map(letter).join(" ")}"
-  line: Text = match rng.below(63) {
+  line: Text = match rng.below(66) {
     0 => return Step { client, typed: none }
     1 => "leave"
     2..=5 => "start"
@@ -84,6 +84,7 @@ fn any_step(edit rng: random.Rng, hall: Hall) -> Step {
     21..=23 => "why {letter(rng.below(12))} in {letter(move.bag)}"
     24..=26 => "hint {Level.all[rng.below(2)].name}"
     27..=34 => "try {words}"
+    35..=37 => "history"
     else => "play {words}"
   }
 
@@ -214,7 +215,8 @@ test "a client changes only its own game, from its own seat, and only its room h
   play_at_random(each(0..40), (edit _, hall, step, outcome) => {
     expect_seats_match_names(outcome.hall)
     parsed = step.typed else Command.leave
-    is_private = outcome.is_refused or parsed is :look | :hand | :preview(_) | :hint(_) | :why(_)
+    is_private =
+      outcome.is_refused or parsed is :look | :history | :hand | :preview(_) | :hint(_) | :why(_)
     room = hall.clients.at(step.client).room else outcome.hall.clients.get(step.client)?.room
     for client in hall.clients.keys().filter(client => client != step.client) {
       is_told = not is_private and room is not none and hall.clients.at(client).room == room
@@ -371,6 +373,88 @@ fn expect_bots_act_as_people(hall: Hall, step: Step) {
 
 fn take_step_with_fixed_shuffle(hall: Hall, step: Step) -> Outcome {
   with Random = FakeRandom { seed: u64(hall.last_client) } { take_step(hall, step) }
+}
+
+// What someone with a pencil would write down of one game, from just the words that they hear.
+data Notes {
+  lines: List<Note> = [],
+  round: Text = "",
+  on_bag: Map<Text, Text> = Map(),  // the card that each bag has, with its blanks empty
+}
+
+// If it has a `keeper`, only that client knows it.
+data Note { text: Text, keeper: Int? = none }
+
+// `held` is the hand of the client who typed, as it was shown just before.
+fn Notes.hear(edit self, line: Str, typist: Int, held: [Text]) {
+  if line.starts_with(" ") { return }  // A turn that a history recalls isn't news.
+  match line.words().list() {
+    ["The", "game", "begins."] => self = Notes {}
+    ["Round", number, "of", ..] => @round = "Round {number}:"
+    [_, "is", "skipped."] => @add_turn(line)
+    [name, "passes,", ..] => {
+      @add_turn("{name} passes.")
+      if name != name_of(typist) { return }
+      for card in held {
+        @lines.push(Note { text: "    under the deck: {card}", keeper: typist })
+      }
+    }
+    [_, "labels", bag, ..] => {
+      @add_turn(line)
+      if @on_bag.get(bag) is some(card) { @lines.push(Note { text: "    under the deck: {card}" }) }
+      phrase = line.split('"').list()[1]
+      @on_bag[bag] = phrase.words()
+        .map(word => if word.size == 1 and word != "a" { "_" } else { word })
+        .join(" ")
+    }
+    else => {}
+  }
+}
+
+fn Notes.add_turn(edit self, line: Str) {
+  @lines.push_unique(Note { text: @round })
+  @lines.push(Note { text: "  {line}" })
+}
+
+fn Notes.history_for(self, client: Int) -> Text {
+  if @lines.is_empty() { return "No turn has been taken yet.\n" }
+  @lines
+    .filter(note => note.keeper is none or note.keeper == client)
+    .map(note => "{note.text}\n")
+    .join("")
+}
+
+fn reply_to(hall: Hall, client: Int, typed: Command) -> Text {
+  take_step(hall, Step { client, typed }).heard[client]
+}
+
+test "after every step, each client's history is what they could have noted down" {
+  var notes_by_room = Map<Text, Notes>()
+  play_at_random(each(0..12), (edit _, hall, step, outcome) => {
+    after = outcome.hall
+    held = reply_to(hall, step.client, :hand).lines()[1..].map(line => copy line[5..])
+    for room in after.rooms.keys() {
+      edit notes = notes_by_room.get_or_insert(room, Notes {})
+      witness = after.rooms.at(room).clients()[0]
+      for line in outcome.heard[witness].lines() { notes.hear(line, step.client, held) }
+
+      // Someone who leaves and comes back is a newcomer.
+      notes.lines.retain(note => after.rooms.at(room).clients().has(note.keeper else witness))
+    }
+
+    for client in after.clients.keys() {
+      asked = take_step(after, Step { client, typed: :history })
+      expect asked.hall.rooms.keys().sorted() == after.rooms.keys().sorted()
+      for room in after.rooms.keys() { expect asked.hall.rooms.at(room) == after.rooms.at(room) }
+      expect asked.hall.clients.at(client) == after.clients.at(client)
+      expect asked.heard.all((other, text) => other == client or text == "")
+      if after.clients.at(client).room is some(room) and game_for(after, client) is not none {
+        expect asked.heard[client] == notes_by_room[room].history_for(client)
+      } else {
+        expect asked.is_refused and asked.heard[client] == reply_to(after, client, :look)
+      }
+    }
+  }, has_bots: each(false, true))
 }
 
 // Returns the hall after these steps, in a game for two that's dealt from an unshuffled deck.

@@ -1038,3 +1038,19 @@ test "a leaver's turns stay in the history, which lasts until the next game" wit
     for name in ["ann", "dee"] { expect history_for(name) == no_turns }
   })
 }
+
+test "a history that's asked for as others move has just the turns that were heard before it"
+    with scenarios {
+  with_server(() => {
+    begin(["p0", "p1", "p2"])
+    replies = simulate(only: [], () => tasks.map_index(3, i => send("p{i}", "pass\nhistory\n")))
+    for i, reply in replies {
+      (news, rest) = reply.cut_text(if reply.contains(no_turns) { no_turns } else { "Round 1:\n" })
+      listed = (rest else panic("it was answered")).lines()
+      passers = news.lines().filter_map(line => line.strip_suffix(" passes, and draws a new hand."))
+      expect listed.filter(line => line.ends_with(" passes.")).map(line => copy line)
+        == passers.map(name => "  {name} passes.")
+      expect reply.count("under the deck") == if passers.has("p{i}") { 5 } else { 0 }
+    }
+  })
+}
