@@ -25,6 +25,9 @@ pub type Game {
   // Only a play or a pass changes a hand or the deck.
   claim every method except [play, pass] { @hands == old @hands and @deck == old @deck }
 
+  // Only a play, a pass or a skip changes the history.
+  claim every pub method except [play, pass, skip] { @turns == old @turns }
+
   // No card is ever lost or made.
   claim every method {
     every card: Card { copies(self, card) == copies(old self, card) }
@@ -53,6 +56,7 @@ pub type Foul =
 pub fn Game.new(names: [Text], deck: [Card]) -> Game {
   claim result.position == Position(names)
   claim every card: Card { copies(result, card) == deck.count_of(card) }
+  claim result.turns.is_empty()
 
   Game {
     position: Position(names),
@@ -67,6 +71,15 @@ pub fn Game.hand(self, seat: Seat) -> [Card] { @hands[seat] }
 // Returns the turns so far, as the player in this seat may be shown them, or with none, as anyone
 // may. A hand that's traded in was never played, so it stays its owner's secret.
 pub fn Game.history(self, reader: Seat?) -> List<Turn> {
+  // Every turn is given in its place, and all that's left out is the hands that others traded in.
+  claim result.size == @turns.size
+  claim every at, turn in @turns {
+    result[at].round == turn.round and result[at].seat == turn.seat and match turn.deed {
+      :passed(_) if reader != turn.seat => result[at].deed is :passed([])
+      else => result[at].deed == turn.deed
+    }
+  }
+
   @turns.map(turn => {
     if turn.deed is :passed(_) and turn.seat != reader {
       Turn { ..turn, deed: :passed([]) }
@@ -132,6 +145,16 @@ pub fn Game.play(edit self, seat: Seat, move: Move) fails Foul {
 
   claim if succeeds { is_after_turn(old @position, @position) }
 
+  // The history gains the label that's now on the bag, and the card that was there.
+  claim if succeeds {
+    @position.board.labels[move.bag] is some(label)
+      and adds_turn(
+        old self,
+        self,
+        :played(move.bag, label, (old @position).board.labels[move.bag]?.card),
+      )
+  }
+
   @check_turn(seat)
   after = @preview(seat, move)
   label = Label { card: @hands[seat][move.slot], named: move.named }
@@ -153,6 +176,7 @@ pub fn Game.pass(edit self, seat: Seat) fails Foul {
   claim if succeeds { @hands[seat] + @deck == old @deck + (old @hands)[seat] }
 
   claim if succeeds { is_after_turn(old @position, @position) }
+  claim if succeeds { adds_turn(old self, self, :passed((old @hands)[seat])) }
 
   @check_turn(seat)
   traded = copy @hands[seat]
@@ -173,6 +197,7 @@ pub fn Game.skip(edit self) {
   require not @position.is_over()
   claim @position.board == old @position.board
   claim is_after_turn(old @position, @position)
+  claim adds_turn(old self, self, :skipped)
 
   @finish_turn(:skipped)
 }
@@ -205,6 +230,15 @@ spec fn copies(game: Game, card: Card) -> Int {
   game.deck.count_of(card)
     + game.hands.sum(hand => hand.count_of(card))
     + game.position.board.labels.count(label => label is some(on_bag) and on_bag.card == card)
+}
+
+// The history has one more turn at its end, for the player and the round that were up.
+spec fn adds_turn(before: Game, after: Game, deed: Deed) -> Bool {
+  turn = after.turns.last() else return false
+  after.turns == before.turns + [turn]
+    and turn.round == before.position.rounds_scored + 1
+    and turn.seat == before.position.mover()
+    and turn.deed == deed
 }
 
 spec fn keeps_other_hands(before: Game, after: Game, seat: Seat) -> Bool {

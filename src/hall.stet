@@ -93,6 +93,10 @@ fn Hall.obey(edit self, edit tx: Tx, client: Int, command: Command) {
   claim before Game.preview(_, seat, _) { is_seat_of(client, seat) }
   claim before Game.pass(_, seat) { is_seat_of(client, seat) }
 
+  // A client is shown only its own history, and asking for that changes no room.
+  claim before Hall.show_history(_, _, reader) { reader == client }
+  claim if command is :history { identical(@rooms, old @rooms) }
+
   // Only `leave` gives up a place, the client's own, and only `skip` ends a rival's turn.
   claim before Hall.leave(_, _, leaver, _) { leaver == client and command is :leave }
   claim before Hall.skip(_, _, _) { command is :skip }
@@ -388,6 +392,13 @@ fn Hall.show_hand(edit self, edit tx: Tx, client: Int) {
 }
 
 fn Hall.show_history(edit self, edit tx: Tx, client: Int) {
+  // It reads the history just as this client's seat may, and tells nobody else.
+  claim before Game.history(_, reader) { last Hall.find_seat(_, client) returned reader }
+  claim before Hall.tell(_, _, told, _) { told == client }
+
+  // Asking changes no room, and so no game.
+  claim identical(@rooms, old @rooms)
+
   game = @game_of(client)
   @tell(edit tx, client, view.history(game.position, game.history(@find_seat(client))))
 }

@@ -12,8 +12,10 @@ import ./hall { Shared }
 import ./privacy  // for its proof
 import ./talk
 
-// Only these functions read a hand or take a turn, and their claims say for whom.
+// Only these functions read a hand or a history, or take a turn, and their claims say for whom.
 claim never uses game.Game.hand except [hall.Hall.show_hand, bot.choose]
+claim never uses game.Game.history except [hall.Hall.show_history]
+claim never uses hall.Hall.show_history except [hall.Hall.obey]
 claim never uses bot.choose except [hall.Hall.hint, hall.Hall.move_bots]
 claim never uses game.Game.play except [hall.Hall.obey, hall.Hall.move_bots]
 claim never uses game.Game.preview except [hall.Hall.obey, game.Game.play]
