@@ -2,7 +2,7 @@
 // the hands that were traded in.
 import ./board { Board }
 import ./cards { Card, Label }
-import ./position { Position, are_scores_due, is_after_leaving, is_after_turn }
+import ./position { Position, are_scores_due, is_after_leaving, is_after_turn, is_past }
 import ./things { Bag, Seat, owner }
 
 pub const hand_size = 5
@@ -18,6 +18,20 @@ pub type Game {
 }
   claim @hands.size == @position.players.size
   claim every hand in @hands { hand.size == hand_size }
+
+  // The history never contradicts the board.
+  claim every bag, label in @position.board.labels { label == last_label(@turns, bag) }
+
+  // Nor does it go back a round, list a player twice in one, or list a turn that's yet to come.
+  claim every later in 0..@turns.size {
+    every earlier in 0..later {
+      @turns[earlier].round < @turns[later].round
+        or (@turns[earlier].round == @turns[later].round
+          and @turns[earlier].seat != @turns[later].seat)
+    }
+  }
+
+  claim every turn in @turns { is_past(@position, turn.round - 1, turn.seat) }
 
   // Only the scoring of a round ever changes a score.
   claim every method { are_scores_due(old @position, @position) }
@@ -162,7 +176,7 @@ pub fn Game.play(edit self, seat: Seat, move: Move) fails Foul {
   if covered is some(card) { @deck.push(card) }
   @hands[seat][move.slot] = @deck.remove(0)
   @position.relabel(after)
-  @finish_turn(:played(move.bag, label, covered))
+  finish_turn(edit @position, edit @turns, :played(move.bag, label, covered))
 }
 
 // Leaves the labels alone, and trades the whole hand for a new one.
@@ -189,7 +203,7 @@ pub fn Game.pass(edit self, seat: Seat) fails Foul {
     card = @deck.remove(0)
   }
 
-  @finish_turn(:passed(traded))
+  finish_turn(edit @position, edit @turns, :passed(traded))
 }
 
 // Ends the mover's turn for them. They keep their hand, since they may be choosing from it.
@@ -199,7 +213,7 @@ pub fn Game.skip(edit self) {
   claim is_after_turn(old @position, @position)
   claim adds_turn(old self, self, :skipped)
 
-  @finish_turn(:skipped)
+  finish_turn(edit @position, edit @turns, :skipped)
 }
 
 pub fn Game.leave(edit self, seat: Seat) {
@@ -219,10 +233,10 @@ fn Game.check_turn(self, seat: Seat) fails Foul {
   if mover != seat { fail Foul.out_of_turn(mover) }
 }
 
-fn Game.finish_turn(edit self, take deed: Deed) {
-  seat = @position.mover() else panic("a turn is someone's")
-  @turns.push(Turn { round: @position.rounds_scored + 1, seat, deed })
-  @position.finish_turn()
+fn finish_turn(edit position: Position, edit turns: List<Turn>, take deed: Deed) {
+  seat = position.mover() else panic("a turn is someone's")
+  turns.push(Turn { round: position.rounds_scored + 1, seat, deed })
+  position.finish_turn()
 }
 
 // How many of this card there are in the deck, in the hands and on the bags.
@@ -239,6 +253,13 @@ spec fn adds_turn(before: Game, after: Game, deed: Deed) -> Bool {
     and turn.round == before.position.rounds_scored + 1
     and turn.seat == before.position.mover()
     and turn.deed == deed
+}
+
+// The label that the latest play on this bag gave it.
+spec fn last_label(turns: [Turn], bag: Int) -> Label? {
+  turn = turns.last() else return none
+  if turn.deed is :played(labeled, label, _) and labeled == bag { return label }
+  last_label(turns[..turns.size - 1], bag)
 }
 
 spec fn keeps_other_hands(before: Game, after: Game, seat: Seat) -> Bool {

@@ -20,6 +20,13 @@ pub spec fn is_after_leaving(before: Position, after: Position, leaver: Seat) ->
     }
 }
 
+// This seat's place in this round has gone by. Rounds count from 0.
+pub spec fn is_past(position: Position, round: Int, seat: Int) -> Bool {
+  if round != position.rounds_scored { return round < position.rounds_scored }
+  mover = position.mover() else return true
+  place(seat, position.players, round) < place(mover, position.players, round)
+}
+
 spec fn are_same_players(before: Position, after: Position, leaver: Seat?) -> Bool {
   after.players.size == before.players.size and every seat in 0..after.players.size {
     after.players[seat].name == before.players[seat].name
