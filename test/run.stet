@@ -1,6 +1,6 @@
 // Plays fifty four-player games at once against the built server, whose path is in PROGRAM, and
-// then asks for the reasoning behind every verdict of each. Then twenty people each play three
-// bots.
+// then asks for each one's history, and the reasoning behind its every verdict. Then twenty people
+// each play three bots.
 import exec
 import net
 import settings
@@ -34,11 +34,14 @@ fn play_game(port: net.Port, room: Int) {
   for seat, client in clients { _ = ask(client, "join p{seat} room-{room}") }
   _ = ask(clients[0], "start")
 
+  var labeled = Set<u8>()
   for turn in 0..32 {
     seat = (turn / 4 + turn) % 4
     _ = ask(clients[seat], "")
     blanks = ask(clients[seat], "hand").lines()[1].count("_")
-    var move = "1 {Char(letters[3 * seat + Random.below(3)])}"
+    own = letters[3 * seat + Random.below(3)]
+    labeled.add(own)
+    var move = "1 {Char(own)}"
     for _ in 0..blanks {
       move.add(" {Char(letters[(3 * seat + 3 + Random.below(9)) % 12])}")
     }
@@ -49,6 +52,13 @@ fn play_game(port: net.Port, room: Int) {
   }
 
   if not ask(clients[0], "").contains("The game is over") { panic("the game didn't end") }
+
+  // Every play but the first on each bag covered a label.
+  history = ask(clients[0], "history")
+  if ["Round ", " labels ", "under the deck"].map(words => history.count(words))
+      != [8, 32, 32 - labeled.size] {
+    panic("the history is wrong: {history}")
+  }
 
   things = trinkets + letters.char_list().map(letter => "{letter}")
   for bag in letters.chars {
@@ -69,6 +79,11 @@ fn play_bots(port: net.Port, room: Int) {
     }
 
     if not heard.contains("The game is over") { panic("the game with bots didn't end") }
+
+    history = ask(client, "history")
+    if history.count(" labels ") + history.count(" passes.") != 32 {
+      panic("the history with bots is wrong: {history}")
+    }
   }
 }
 
