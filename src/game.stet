@@ -171,7 +171,7 @@ pub fn Game.play(edit self, seat: Seat, move: Move) fails Foul {
 
   @check_turn(seat)
   after = @preview(seat, move)
-  label = Label { card: @hands[seat][move.slot], named: move.named }
+  label = copy after.labels[move.bag] else panic("the bag was just labeled")
   covered = @position.board.labels[move.bag]?.card
   if covered is some(card) { @deck.push(card) }
   @hands[seat][move.slot] = @deck.remove(0)
