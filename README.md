@@ -16,6 +16,7 @@ Each player connects with any line-by-line client, such as `nc 127.0.0.1 7000`, 
 | `dismiss NAME` | remove a bot between games |
 | `start` | deal a game to everyone in the room |
 | `look`, `hand` | see the bags and scores, or your cards |
+| `history` | list the game's turns so far, and the cards that you saw go under the deck |
 | `play 2 A` | put your second card on your bag A |
 | `play 4 B D` | put your fourth card on B, with a rival's bag D in its blank |
 | `try 4 B D` | see what that would do, in private and at any time |
@@ -52,6 +53,16 @@ After each label, the server works outward from plain facts. A thing is **in** a
 After each round, all your bags score: **+1** for a sure trinket, **+2** for a sure bag, and **-1** for anything unsettled. Then the lead moves on by a seat. The best total after six rounds wins, or after eight with four players.
 
 So "everything not in D" makes A worth 21 while D is empty, until D's owner labels it "everything in A", and both drop to -15.
+
+`history` helps you count cards. It works whenever `look` does, and only you get the reply. It recalls each label that a play covered, and each hand that you traded in. A rival's pass also puts five cards under the deck, but you aren't shown them, even after the game. This is what ann gets:
+
+    Round 1:
+      ann labels A "everything not in D".
+      bob passes.
+    Round 2:
+      bob is skipped.
+      ann labels A "everything red".
+        under the deck: everything not in _
 
 ## How a bot chooses
 
@@ -94,6 +105,16 @@ These stop short of the words. That `takes` says what's printed on each card is 
 
 Looking up that seat is only tested, and so is sending a try's result or a refusal to nobody else. The server can call only the methods of `Game` that are covered above, since package.stet makes a call of any other a compile error. That the methods it allows are those in the proof is for a reader to check. src/hall.tests also has six clients type at random, repeats each line with all the cards that one client can't see changed, and checks that it's sent the same text, apart from the cards that it draws. It does the same with commands that are generated from the `Command` type, so a new command is tested without being listed. A bot's move may depend on its hand, so where one moves, that check is made with a person in its place. The shuffle takes each swap from the system's unpredictable numbers, which is only tested. Nothing checks timing.
 
+**The history** is proved to keep these rules, up to the list of turns that's put into words:
+
+- A new game's is empty. Each play, pass or skip adds one turn at its end, for the player and the round that were up. Nothing else changes it, not even a refused move or leaving.
+- A play is recorded with its bag, its label and the card that it covered, and a pass with the hand that was traded in, in order.
+- It never goes back a round, or lists a player twice in one. Each bag's label is the one from the last play that it lists on that bag.
+- A reader is given all of that, apart from the hands that other seats traded in. What a move adds for a reader depends on no card in the deck or in any hand, apart from the one that's played or the reader's own traded hand.
+- The server reads it for the seat that it looked up for the client who asked, tells only that client, and changes no room or game.
+
+Its wording, and looking up the client's game and seat, are only tested. After every step of random games, with and without bots, each client's history is compared with notes that were taken from the words that its room heard, and from its own hands.
+
 **Bots and hints** get their moves from one function, and this much is proved:
 
 - A chosen play is legal, and strictly better by its level's measure than the board as it stands. No legal play beats the choice, whether that's a play or a pass.
@@ -118,7 +139,7 @@ The order of ties is only tested, against a slow model that tries all that a pla
 | things.stet, cards.stet | trinkets and bags, and the cards |
 | board.stet, meaning.stet | the rules that labels are turned into, and what each label means |
 | position.stet, turns.stet | what everyone may know of a game, and the rules for turns and scores |
-| game.stet, privacy.stet | the hands, the deck and the moves, and the proof that they give no card away |
+| game.stet, privacy.stet | the hands, the deck, the moves and their history, and the proof that they give no card away |
 | bot.stet | how a bot or a hint chooses a move |
 | view.stet, reasoning.stet, help.stet | what players read |
 | command.stet, hall.stet, talk.stet, main.stet | what players type, the rooms, a connection, and the listener |
