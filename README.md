@@ -79,13 +79,20 @@ A choice usually takes about 2 ms, and the slowest hand that was measured took 6
 
 The proofs cover every input, for calls that return. That the server never panics isn't proved. A panic ends one connection, and drops the change that it was making.
 
+All the rules below share one gap. They're proved of the game itself, and of the functions that answer a command. The server's work around those is only tested:
+
+- passing on just what was typed, such as a card's number or a hint's level, and changing nothing else on the way
+- looking up the client's room, game and seat
+- keeping the game as it is after a move
+- delivering each message to the client that it's addressed to, and to nobody else
+
 **What's in a bag** is proved, for every card, against a statement of what its label means (`takes` in src/meaning.stet):
 
 - A thing is in a bag exactly when the label surely takes it, and out exactly when the label can't. Otherwise it's unsettled. Each part of a label is judged by itself, so "everything in D but not in D" is unsettled wherever D is.
-- An "in" rests only on earlier steps, so it never assumes itself. An "out" has every way in closed, or could only get in by assuming itself. An "unsettled" has a way open that doesn't assume it.
+- A thing that's in got there by earlier steps alone, so it never assumes itself. A thing that's out has no way in, or none but by assuming itself. An unsettled thing still has a possible way in that doesn't assume itself.
 - A board has only one set of verdicts that can be justified like that, so the order of examination can't matter. The solver always ends.
 - A bag of all bags that don't hold themselves is always unsettled about itself, and a bag of all bags that do is never in itself. A bag with no label is empty, and so are two that just copy each other.
-- The facts that are picked to explain a yes or a no are true, and are enough by the label to decide it. For an unsettled thing, they're all that one open way in needs, which would be enough to put it there, and the need that's picked to follow is unsettled.
+- The facts that are picked to explain a yes or a no are true, and are enough by the label to decide it. For an unsettled thing, the explanation picks conditions that would together put it in the bag. None of them is false, and the one that it goes on to explain is unsettled.
 
 These stop short of the words. That `takes` says what's printed on each card is for a reader to judge, and hundreds of boards are compared with a separate, slow model, and with the same boards in another order. Each card's words and number of copies are tested.
 
@@ -100,36 +107,41 @@ These stop short of the words. That `takes` says what's printed on each card is 
 
 **A hand is private.** This much is proved:
 
-- What a try, a play, a pass, a skip or leaving shows, whether a board, a position or a refusal, depends on no card in the deck or in any hand, apart from the one that's tried or played (src/privacy.stet). A new game's position doesn't depend on the shuffle.
-- The server reads a hand out of a game only to show it, or to choose a move from it. To show a hand or give a hint, it reads the one at the seat that it looked up for a client, and tells only that client. A client's command plays, tries and passes only from the seat that was looked up for that client, and skips a turn only for `skip`. `leave` removes only the client who typed it.
+- The board, scores, turn or refusal that comes of a try, a play, a pass, a skip or leaving depends on no card in the deck or in any hand, apart from the one that's tried or played (src/privacy.stet). A new game's board, scores and first turn don't depend on the shuffle.
+- The server reads a hand only to show it, or to choose a move from it. A hand or a hint is addressed only to the client whose seat it was read from.
+- A client plays, tries and passes only from its own seat, and only `skip` skips a turn.
 
-Looking up that seat is only tested, and so is sending a try's result or a refusal to nobody else. The server can call only the methods of `Game` that are covered above, since package.stet makes a call of any other a compile error. That the methods it allows are those in the proof is for a reader to check. src/hall.tests also has six clients type at random, repeats each line with all the cards that one client can't see changed, and checks that it's sent the same text, apart from the cards that it draws. It does the same with commands that are generated from the `Command` type, so a new command is tested without being listed. A bot's move may depend on its hand, so where one moves, that check is made with a person in its place. The shuffle takes each swap from the system's unpredictable numbers, which is only tested. Nothing checks timing.
+It's only tested that a try's result or a refusal is addressed to nobody else, and that `leave` removes just the client who typed it. The server can call only the methods of `Game` that are covered above, since package.stet makes a call of any other a compile error. That the methods it allows are those in the proof is for a reader to check.
 
-**The history** is proved to keep these rules, up to the list of turns that's put into words:
+In src/hall.tests, six clients type at random. Each line is then repeated with different cards wherever one client can't see them, and that client has to be sent the same text, apart from the cards that it draws. The test does the same with commands that are generated from the `Command` type, so a new command is tested without being listed. A bot's move may depend on its hand, so where one moves, that check is made with a person in its place. The shuffle takes each swap from the system's unpredictable numbers, which is only tested.
+
+Timing isn't private. A bot takes a few milliseconds longer if it holds cards with two blanks, and a rival could measure that.
+
+**The history** is proved to keep these rules:
 
 - A new game's is empty. Each play, pass or skip adds one turn at its end, for the player and the round that were up. Nothing else changes it, not even a refused move or leaving.
 - A play is recorded with its bag, its label and the card that it covered, and a pass with the hand that was traded in, in order.
 - It never goes back a round, or lists a player twice in one. Each bag's label is the one from the last play that it lists on that bag.
-- A reader is given all of that, apart from the hands that other seats traded in. What a move adds for a reader depends on no card in the deck or in any hand, apart from the one that's played or the reader's own traded hand.
-- The server reads it for the seat that it looked up for the client who asked, tells only that client, and changes no room or game.
+- You're given all of that, apart from the hands that others traded in. What a move adds to your history depends on no card in the deck or in any hand, apart from the one that's played or a hand that you trade in.
+- It's read for your own seat and addressed only to you, and reading it changes no room or game.
 
-Its wording, and looking up the client's game and seat, are only tested. After every step of random games, with and without bots, each client's history is compared with notes that were taken from the words that its room heard, and from its own hands.
+Its wording is only tested. After every step of random games, with and without bots, each client's history is compared with notes that were taken from the words that its room heard, and from its own hands.
 
 **Bots and hints** get their moves from one function, and this much is proved:
 
 - A chosen play is legal, and strictly better by its level's measure than the board as it stands. No legal play beats the choice, whether that's a play or a pass.
 - The choice depends on no other hand, and not on the deck.
-- A hint is chosen for the level that was asked for, and changes no room or game.
+- Working out a hint changes no room or game.
 - A bot plays or passes just as that function chose for its seat and level, and through the same moves of `Game` as a person, so the rules above bind it.
 - Once a command has been carried out, or a connection has ended, it's not a bot's turn in the room that the client was in.
 
-The order of ties is only tested, against a slow model that tries all that a player could type and reads the totals from `try`'s words. So are the words of a hint, looking up a room's game and which bot's turn it is, and that the bots' moves come to an end. In random games, each step is repeated with people in the bots' places who type each hint, and everyone has to hear the same text.
+The order of ties is only tested, against a slow model that tries all that a player could type and reads the totals from `try`'s words. So are the words of a hint, that it's for the level that you typed, finding which bot's turn it is, and that the bots' moves come to an end. In random games, each step is repeated with people in the bots' places who type each hint, and everyone has to hear the same text.
 
 **Only tested:**
 
 - The wording of the reasoning, and that following an unsettled thing's needs leads to a circle with a "not" in it. On hundreds of boards, every step of every answer is read back from its words, and checked against the board and the slow model.
 - The wording of the board, a try and the scoring. Through games of random moves, they're read back and checked against each other and against the answers to `why`.
-- The server: reading commands, rooms, seating and dismissing bots, the seats in each new game, when `skip` is allowed, that a leaver gives up their own seat, that a refused line changes nothing, that a shutdown names no winner, when a client is dropped for silence and that a waiting player isn't, and how it copes with players who act at once, drop out or stop reading. On the built program, test/run.stet plays fifty games at once, then twenty with three bots each, whose moves have to come within two seconds, and test/crowd.stet fills the server with clients that have stopped reading.
+- The server: reading commands, rooms, seating and dismissing bots, the seats in each new game, when `skip` is allowed, that a refused line changes nothing, that a shutdown names no winner, when a client is dropped for silence and that a waiting player isn't, and how it copes with players who act at once, drop out or stop reading. On the built program, test/run.stet plays fifty games at once, then twenty with three bots each, whose moves have to come within two seconds, and test/crowd.stet fills the server with clients that have stopped reading.
 
 ## The code
 
