@@ -535,14 +535,52 @@ test "after a long wait, a shutdown still says goodbye" with scenarios {
   })
 }
 
-test "a line that's left unfinished for an hour ends even a waiting player's connection"
-    with scenarios {
-  after_long_wait(() => {
-    _ = send("bob", "x".repeat(each(1, 5000)))
-    stall(59)
-    expect receive("bob") == ""
+test "a waiting player can finish a line three hours later" with scenarios {
+  with_server(() => {
+    begin(["ann", "bob"])
+    expect send("bob", "lo") == ""
+    stall(180)
+    expect receive("ann") == "" and receive("bob") == ""
+    board = send("bob", "ok\n")
+    expect board == send("ann", "look\n") and board.ends_with("Round 1 of 6: it's ann's turn.\n")
+  })
+}
+
+test "a stray key while waiting leaves a player the whole hour for their turn" with scenarios {
+  with_server(() => {
+    begin(["ann", "bob"])
+    expect send("bob", " ") == ""
+    stall(58)
+    _ = send("ann", "pass\n")
+    expect receive("bob").ends_with("it's bob's turn.\n")
+    wait(59m)
+    expect receive("bob") == "" and receive("ann") == ""
     wait(2m)
     expect receive("bob") == silence_goodbye
+    expect receive("ann") == "bob left.\nThe game is over: ann wins! Type start to play again.\n"
+  })
+}
+
+test "a line that's too long is refused when it ends, even three hours later" with scenarios {
+  with_server(() => {
+    begin(["ann", "bob"])
+    dealt = send("bob", "hand\n")
+    expect send("bob", "x".repeat(5000)) == ""
+    stall(180)
+    expect send("bob", "\n") == "! That line is too long.\n"
+    expect send("bob", "hand\n") == dealt
+  })
+}
+
+test "part of a line starts a client's hour again" with scenarios {
+  with_server(() => {
+    gather(["ann"])
+    wait(30m)
+    expect send("ann", "lo") == ""
+    wait(59m)
+    expect receive("ann") == ""
+    wait(2m)
+    expect receive("ann") == silence_goodbye
   })
 }
 
