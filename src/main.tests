@@ -597,6 +597,52 @@ test "a player who is skipped just as their hour ends is either dropped first or
   })
 }
 
+// Each side of a line's limit, and more than the listener reads at once.
+const unfinished_sizes: List<Int> = [1, 256, 257, 258, 5000, 200_000]
+
+type Event = move | rival_drops | shutdown | long_wait
+
+test "a player with an unfinished line of any size is treated just as a silent one is"
+    with scenarios {
+  size = each(unfinished_sizes)
+  event = each(Event.all)
+  with_server(() => {
+    begin(["ann", "bob", "cy", "di"])
+    expect send("cy", "x".repeat(size)) == ""
+    match event {
+      :move => _ = send("ann", "pass\n")
+      :rival_drops => close("ann")
+      :shutdown => send_sigterm()
+      :long_wait => wait(61m)
+    }
+
+    heard = receive("di")
+    expect heard != "" and receive("cy") == heard
+  })
+}
+
+type Cuts = List<u16> where it.size <= 6
+
+test "lines get the same replies however they're split, with hours between the pieces" (cuts: Cuts)
+    with scenarios {
+  longest = "look".pad_end(256)
+  typed = "hand\r\n\n{longest}\r\n{longest} \n{longest}\r\r\n{longest}{longest}\nwhy A in D\n"
+  with_server(() => {
+    begin(["ann", "bob"])
+    whole = send("bob", typed)
+    expect whole.count("! That line is too long.\n") == 3 and whole.count("!") == 3
+
+    var heard = "", from = 0
+    for to in cuts.map(cut => Int(cut) % typed.size).sorted() {
+      heard.add(send("bob", typed[from..to]))
+      from = to
+      stall(100)
+    }
+
+    expect heard + send("bob", typed[from..]) == whole
+  })
+}
+
 // The rule for silence, worked out from just what one client has typed and heard.
 data Silence { hour_began: Int, is_waiting: Bool = false }
 
@@ -613,6 +659,7 @@ fn Silence.hear(edit self, name: Str, minute: Int, text: Str) {
 test "whatever is typed, a client is dropped just as its hour runs out, and never while it waits"
     with scenarios {
   var rng = random.new(each(0..20))
+  leaves_lines_unfinished = each(false, true)
   names = ["ann", "bob", "cy"]
   with_server(() => {
     began = Clock.monotonic()
@@ -625,7 +672,13 @@ test "whatever is typed, a client is dropped just as its hour runs out, and neve
         lines = [join, join, join, "pass", "pass", "skip", "leave", "hand", "dance", ""]
         edit silence = connected.get_or_insert(typist, Silence { hour_began: minute })
         silence.hour_began = minute
-        silence.hear(typist, minute, send(typist, "{lines[rng.below(lines.size)]}\n"))
+        typed = if leaves_lines_unfinished and rng.below(3) == 0 {
+          " ".repeat(unfinished_sizes[rng.below(unfinished_sizes.size)])
+        } else {
+          "{lines[rng.below(lines.size)]}\n"
+        }
+
+        silence.hear(typist, minute, send(typist, typed))
       }
 
       wait(10s)
