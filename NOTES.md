@@ -15,7 +15,7 @@
 9. Nothing that I'm sent, by any command and even in a refusal, depends on a rival's hand or on the deck, apart from the cards that are played and those that I draw. A bot's choice of move may depend on its own hand, as a person's does, and nobody is shown that hand.
 10. On my turn, a play does what `try` showed. Only my own play or pass changes my hand during a game, and no card is lost or made.
 11. Everyone who is still here gets one turn in each round, and then it's scored. The best score among them wins.
-12. I never lose my seat for silence while I'm waiting for someone else to move. A line that I leave unfinished for an hour isn't silence, and does end my connection.
+12. While I'm waiting for someone else to move, neither silence nor an unfinished line costs me my seat, and I then get a whole hour for my turn.
 13. A bot never cheats. It makes just the move that `hint` at its level would give me in its place, and that depends on no other hand and not on the deck.
 14. A hinted play is legal, no legal play beats it by that level's measure, and asking changes nothing.
 15. A bot is bound by every rule of the game that binds me, and a game is never left waiting for one. Bots finish all their moves before the room's next command is answered, and within two seconds under the load that README.md gives.
@@ -27,7 +27,8 @@
 - Each thing that a label asks for is judged by itself. So "everything in D but not in D" is unsettled about whatever D is, and isn't simply empty.
 - A label is one card, and a new card replaces the old one.
 - Case doesn't matter in what's typed. A name or a room is up to 16 letters, digits or hyphens, and the room is `main` unless one is named.
-- A refusal is one line that begins with `!`, and never closes the connection. A line may have 256 bytes, and a client that's partway through a longer one hears nothing until it ends.
+- A refusal is one line that begins with `!`, and never closes the connection. A line may have 256 bytes, and a longer one is refused when it ends.
+- An unfinished line, of any length, costs nothing that silence wouldn't. Its client still hears all its news, and the line is read whole whenever it's finished.
 - Rooms have no passwords, and there's no limit on a client's pace. So anyone who guesses a room's name can take its seats, start its game, or repeat `join` and `leave` until a member on a slow link is disconnected.
 - Nobody can join a room during its game, and there's no way back to a seat that was left. Nor can a bot be seated or dismissed then.
 - Bots and people share one set of names. `dismiss` of a word that couldn't be a name is refused as `join` would refuse it, and `bot easy` seats a hard bot named easy.
@@ -47,6 +48,6 @@
 - A step about an unsettled thing gives all that one way into the bag needs, and says which of that is sure and which is unsettled. The steps after it follow its first unsettled need, which it names if there are several. Sure needs get no steps.
 - In such a step, a need that the label asks for twice counts as one.
 - An explanation stops after 20 steps, and any step can be asked about in turn.
-- Unless it's waiting for a rival's move, a client is dropped an hour after the latest of its last input, the start of its current turn, and the end of the last game that it played in. No other news restarts that hour, and nor does the end of a game that it left earlier. A player who is dropped on their own turn forfeits.
+- Unless it's waiting for a rival's move, a client is dropped an hour after the latest of its last input, the start of its current turn, and the end of the last game that it played in. Part of a line counts as input. No other news restarts that hour, and nor does the end of a game that it left earlier. A player who is dropped on their own turn forfeits.
 - A client is disconnected once 64 KB is waiting to be sent to it.
 - The server admits at most one client for each 512 KB of its memory limit, and tells any more that it's full.

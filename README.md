@@ -141,7 +141,7 @@ The order of ties is only tested, against a slow model that tries all that a pla
 
 - The wording of the reasoning, and that following an unsettled thing's needs leads to a circle with a "not" in it. On hundreds of boards, every step of every answer is read back from its words, and checked against the board and the slow model.
 - The wording of the board, a try and the scoring. Through games of random moves, they're read back and checked against each other and against the answers to `why`.
-- The server: reading commands, rooms, seating and dismissing bots, the seats in each new game, when `skip` is allowed, that a refused line changes nothing, that a shutdown names no winner, when a client is dropped for silence and that a waiting player isn't, and how it copes with players who act at once, drop out or stop reading. On the built program, test/run.stet plays fifty games at once, then twenty with three bots each, whose moves have to come within two seconds, and test/crowd.stet fills the server with clients that have stopped reading.
+- The server: reading commands, rooms, seating and dismissing bots, the seats in each new game, when `skip` is allowed, that a refused line changes nothing, that a shutdown names no winner, when a client is dropped for silence and that a waiting player isn't, that an unfinished line costs nothing more than silence, and how it copes with players who act at once, drop out or stop reading. On the built program, test/run.stet plays fifty games at once, then twenty with three bots each, whose moves have to come within two seconds, and test/crowd.stet fills the server with clients that have stopped reading.
 
 ## The code
 
@@ -154,4 +154,5 @@ The order of ties is only tested, against a slow model that tries all that a pla
 | game.stet, privacy.stet | the hands, the deck, the moves and their history, and the proof that they give no card away |
 | bot.stet | how a bot or a hint chooses a move |
 | view.stet, reasoning.stet, help.stet | what players read |
-| command.stet, hall.stet, talk.stet, main.stet | what players type, the rooms, a connection, and the listener |
+| input.stet, command.stet | the lines that players type, and what they mean |
+| hall.stet, talk.stet, main.stet | the rooms, a connection, and the listener |

@@ -63,6 +63,14 @@ test "a bad line is refused, and the connection stays open" with scenarios {
   })
 }
 
+test "a browser's request is closed before any command in it is run" with scenarios {
+  with_server(() => {
+    _ = receive("page")
+    reply = write_bytes("page", "POST /{"x".repeat(each(0, 5000))} HTTP/1.1\r\n\r\njoin ann\n", 1s)
+    expect reply.is_closed() and reply.bytes() == ""
+  })
+}
+
 test "of five who join at once, four get in" with scenarios {
   with_server(() => {
     replies = simulate(only: [], () => tasks.map_index(5, i => send("p{i}", "join p{i}\n")))

@@ -6,11 +6,10 @@ import server/listener
 import ./command { Refused }
 import ./hall { Shared }
 import ./help
-
-const max_line_size = 256
+import ./input { Unfinished }
 
 pub const options: listener.Options = listener.Options {
-  idle_timeout: hall.max_silence,
+  idle_timeout: forever,  // Guest.time_left decides this.
   shutdown_timeout: 4s,
   limits: tasks.Limits { cpu: :per_slice(10s), memory: 4 << 20 },
   files_per_connection: 0,
@@ -20,7 +19,8 @@ pub const options: listener.Options = listener.Options {
 }
 
 // However a connection ends, even in a panic, its Guest is dropped, and that frees its place.
-unique type Guest { client: Int } cleanup disconnect(client)
+unique type Guest { client: Int, last_input: MonotonicTime, unfinished: Unfinished = Unfinished() }
+  cleanup disconnect(client)
 
 fn disconnect(client: Int) {
   // A shutdown ends every game, and whoever it sends away first hasn't forfeited.
@@ -29,7 +29,11 @@ fn disconnect(client: Int) {
 }
 
 pub fn handle_connection(edit connection: listener.Connection) {
-  guest = Guest { client: shared_state.change(Shared, (state, _) => state.connect()) }
+  var guest = Guest {
+    client: shared_state.change(Shared, (state, _) => state.connect()),
+    last_input: Clock.monotonic(),
+  }
+
   connection.send(help.greeting)
   loop {
     outbox = shared_state.change(Shared, (state, _) => state.take_outbox(guest.client))
@@ -38,45 +42,37 @@ pub fn handle_connection(edit connection: listener.Connection) {
 
     // A typing slip mustn't cost a player their game, so no refusal closes the connection. The
     // listener itself closes one that comes from a browser.
-    serve_line(edit connection, guest.client) catch Refused(refused) {
+    guest.serve_input(edit connection) catch Refused(refused) {
       shared_state.change(Shared, (state, tx) => state.refuse(edit tx, guest.client, refused))
     }
   }
 }
 
-// Runs the client's next line, or returns early if there's something to send it.
-fn serve_line(edit connection: listener.Connection, client: Int) {
+// Waits for input, and runs any line that it ends. Returns early if there's something to send.
+fn Guest.serve_input(edit self, edit connection: listener.Connection) {
   connection.mark_idle()
-  arrived = connection.read_line_or(
-    max_line_size,
-    hall.output_for(client),
-    () => has_output(client),
-  ) catch reason {
-    match reason {
-      :too_long => {
-        connection.skip_line()
-        fail Refused { reason: "That line is too long." }
-      }
-      // A line that's left unfinished gets no grace.
-      :idle if connection.buffered_size() == 0 => return wait_in_grace(edit connection, client)
-      else => fail reason
-    }
+  news = hall.output_for(@client)
+  match connection.wait_for_input_or(news, @time_left(), () => has_output(@client)) {
+    :input => @last_input = Clock.monotonic()
+    // Nothing waits between this check and giving up the seat, so the turn can't move on meanwhile.
+    :timed_out if @time_left() <= 0s => fail listener.EndReason.idle
+    :timed_out | :condition_met => return
   }
 
-  line = (arrived else return).utf8_lossy()
+  // This takes even part of a line, so the wait above is the only one for input. A wait for the
+  // line's end would hold back the client's news, and couldn't follow its game's time limits.
+  piece = connection.read_some(connection.buffered().find_or_end('\n') + 1)
+  line = @unfinished.add(piece) else return
   if line.is_blank() { return }
   parsed = command.parse(line)
-  shared_state.change(Shared, (state, tx) => state.run(edit tx, client, parsed))
+  shared_state.change(Shared, (state, tx) => state.run(edit tx, @client, parsed))
 }
 
-// For a client that has typed nothing for an hour. Ends its connection, unless its game gives it
-// longer, and then waits for a line, some news or the end of that time.
-fn wait_in_grace(edit connection: listener.Connection, client: Int) {
-  // Nothing waits between this check and giving up the seat, so the turn can't move on meanwhile.
+// Returns how much longer the client may stay without any more input.
+fn Guest.time_left(self) -> Duration {
   now = Clock.monotonic()
-  grace = shared_state.read(Shared, state => state.grace_left(client, now))
-  if grace <= 0s { fail listener.EndReason.idle }
-  _ = connection.wait_for_input_or(hall.output_for(client), grace, () => has_output(client))
+  grace = shared_state.read(Shared, state => state.grace_left(@client, now))
+  max(@last_input + hall.max_silence - now, grace)
 }
 
 fn has_output(client: Int) -> Bool { shared_state.read(Shared, state => state.has_output(client)) }
