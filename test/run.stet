@@ -1,6 +1,7 @@
 // Plays fifty four-player games at once against the built server, whose path is in PROGRAM, and
 // then asks for each one's history, and the reasoning behind its every verdict. Then twenty people
-// each play three bots.
+// each play three bots. Last, it times newcomers while other clients keep the server busy.
+import error
 import exec
 import net
 import settings
@@ -87,15 +88,83 @@ fn play_bots(port: net.Port, room: Int) {
   }
 }
 
-fn ask_in_time(client: net.Conn, line: Str) -> Text {
+fn ask_in_time(client: net.Conn, lines: Str) -> Text { in_time(lines, () => ask(client, lines)) }
+
+fn in_time<R: Owned, E>(what: Str, wait: fn() -> R fails E) -> R {
   began = Clock.monotonic()
-  reply = ask(client, line)
+  answer = wait()
   took = Clock.monotonic() - began
-  if took > 2s { panic("{line} took {took}") }
-  reply
+  if took > 2s { panic("{what} took {took}") }
+  answer
 }
 
-fn main() {
+fn start_with_bots(port: net.Port, room: Str) -> net.Conn {
+  client = net.connect("127.0.0.1", port)
+  _ = ask(client, "join ann {room}\nbot rob\nbot sam\nbot tim\nstart")
+  client
+}
+
+// Runs `check` while each of these clients does its work.
+fn beside(
+  clients: [net.Conn],
+  work: concurrent fn(net.Conn) fails error.Error,
+  check: fn() fails error.Error,
+) {
+  tasks.cancel_when(check, () => tasks.each_index(clients.size, at => {
+    work(clients[at]) catch e {
+      if not tasks.is_canceled() { panic("a busy client failed: {e}") }
+    }
+  }))
+}
+
+fn keep_reading(client: net.Conn) {
+  loop { _ = client.next() else panic("the server hung up") }
+}
+
+fn keep_passing(client: net.Conn) {
+  loop {
+    for _ in 0..8 { _ = ask(client, "pass") }
+    _ = ask(client, "start")
+  }
+}
+
+fn arrive_together(port: net.Port) {
+  _ = tasks.map_index(20, room => {
+    client = in_time("a greeting", () => greeted(port))
+    if not ask_in_time(client, "join dee new-{room}").contains("dee joined") {
+      panic("dee didn't join")
+    }
+  })
+}
+
+fn greeted(port: net.Port) -> net.Conn {
+  client = net.connect("127.0.0.1", port)
+  greeting = client.next() else panic("the server hung up")
+  if not greeting.starts_with("Welcome") { panic("it wasn't greeted") }
+  client
+}
+
+fn pass_beside_hints(port: net.Port) {
+  crowd = List.filled_by(50, room => start_with_bots(port, "busy-{room}"))
+  ann = start_with_bots(port, "main")
+  for client in crowd { client.add("hint\n".repeat(5000).bytes) }
+  beside(crowd, keep_reading, () => {
+    heard = ask_in_time(ann, "pass\nhand")
+    if not heard.starts_with("ann passes") or heard.count("Your cards") != 2 {
+      panic("pass and hand got {heard}")
+    }
+  })
+}
+
+fn arrive_beside_bots(port: net.Port) {
+  crowd = List.filled_by(20, room => start_with_bots(port, "busy-{room}"))
+  beside(crowd, keep_passing, () => {
+    _ = tasks.sleep(1s)
+    arrive_together(port)
+  })
+}
+
+fn with_server(work: fn(net.Port) fails error.Error) {
   program = Env.get("PROGRAM") else panic("PROGRAM isn't set")
   port = settings.port("PORT") else panic("PORT isn't set")
   command = exec.any_program(program, ["--listen", "127.0.0.1:{port}"])
@@ -103,12 +172,21 @@ fn main() {
     else panic("the server didn't start")
   if Exec.stream(server, :output)?.next() is none { panic("the server didn't start") }
 
-  _ = tasks.map_index(room_count, room => play_game(port, room))
-  _ = tasks.map_index(bot_room_count, room => play_bots(port, room))
+  work(port)
 
   // On Windows, :term is a kill.
   stopped = exec.stop(server, :term, 10s)
   if stopped is not :exited(0) and Process.system() is not :windows {
     panic("the server didn't stop cleanly")
   }
+}
+
+fn main() {
+  with_server(port => {
+    _ = tasks.map_index(room_count, room => play_game(port, room))
+    _ = tasks.map_index(bot_room_count, room => play_bots(port, room))
+  })
+
+  with_server(pass_beside_hints)
+  with_server(arrive_beside_bots)
 }
