@@ -121,10 +121,24 @@ fn keep_reading(client: net.Conn) {
   loop { _ = client.next() else panic("the server hung up") }
 }
 
-fn keep_passing(client: net.Conn) {
+// What a busy client does without a pause: it sends these lines all at once, or else one by one.
+data Load { lines: List<Text>, is_at_once: Bool }
+
+const whole_game: List<Text> = List.filled(8, Text("pass")) + ["start"]
+
+const loads: List<Load> = [["hint"], ["hint easy", "hand"], whole_game].flat_map(lines => [
+  Load { lines, is_at_once: true },
+  Load { lines, is_at_once: false },
+])
+
+fn keep_busy(client: net.Conn, load: Load) {
+  if load.is_at_once {
+    client.add("{load.lines.join("\n")}\n".repeat(5000 / load.lines.size).bytes)
+    keep_reading(client)
+  }
+
   loop {
-    for _ in 0..8 { _ = ask(client, "pass") }
-    _ = ask(client, "start")
+    for line in load.lines { _ = ask(client, line) }
   }
 }
 
@@ -158,10 +172,37 @@ fn pass_beside_hints(port: net.Port) {
 
 fn arrive_beside_bots(port: net.Port) {
   crowd = List.filled_by(20, room => start_with_bots(port, "busy-{room}"))
-  beside(crowd, keep_passing, () => {
-    _ = tasks.sleep(1s)
-    arrive_together(port)
-  })
+  beside(
+    crowd,
+    client => keep_busy(client, Load { lines: whole_game, is_at_once: false }),
+    () => {
+      _ = tasks.sleep(1s)
+      arrive_together(port)
+    },
+  )
+}
+
+// What a newcomer types. Each group is sent at once, after a pause.
+const visit: List<Text> = [
+  "help\nrules\njoin eve\nbot rob\nbot sam\nbot tim\nstart\nhint\npass\nhand\nlook",
+  "pass\npass\nhistory\nwhy A in D\nleave",
+]
+
+fn visit_beside(port: net.Port, load: Load) {
+  crowd = List.filled_by(50, room => start_with_bots(port, "busy-{room}"))
+  beside(
+    crowd,
+    client => keep_busy(client, load),
+    () => {
+      _ = tasks.sleep(1s)
+      arrive_together(port)
+      eve = in_time("a greeting", () => greeted(port))
+      for lines in visit {
+        _ = tasks.sleep(1.5s)
+        _ = ask_in_time(eve, lines)
+      }
+    },
+  )
 }
 
 fn with_server(work: fn(net.Port) fails error.Error) {
@@ -189,4 +230,5 @@ fn main() {
 
   with_server(pass_beside_hints)
   with_server(arrive_beside_bots)
+  for load in loads { with_server(port => visit_beside(port, load)) }
 }
