@@ -21,6 +21,7 @@
 15. A bot is bound by every rule of the game that binds me, and a game is never left waiting for one. Bots finish all their moves before the room's next command is answered, and within two seconds under the load that README.md gives.
 16. The history lists each turn of the game once, in the order taken, and all that it says is true.
 17. Asking for the history changes nothing, and only I get the reply.
+18. Within the load that README.md gives, I'm answered within two seconds, even if I've only just connected.
 
 ## Other rules that a player would notice
 - A thing that could only get in by assuming itself is out, and costs nothing, so a bag of "every bag that holds itself" doesn't hold itself.
@@ -29,7 +30,10 @@
 - Case doesn't matter in what's typed. A name or a room is up to 16 letters, digits or hyphens, and the room is `main` unless one is named.
 - A refusal is one line that begins with `!`, and never closes the connection. A line may have 256 bytes, and a longer one is refused when it ends.
 - An unfinished line, of any length, costs nothing that silence wouldn't. Its client still hears all its news, and the line is read whole whenever it's finished.
-- Rooms have no passwords, and there's no limit on a client's pace. So anyone who guesses a room's name can take its seats, start its game, or repeat `join` and `leave` until a member on a slow link is disconnected.
+- There's no limit on a client's pace: each line of a client that keeps reading is answered, in order.
+- `hint`, `start`, `play`, `pass`, `skip`, `leave` and `dismiss` are slow commands, which wait in one line for the whole server. Greetings and other commands don't wait in it.
+- A client is busy from its fourth slow command without a second's pause, or while over 256 bytes of its input are waiting. Busy clients take turns, and only one at a time is ahead of anyone else.
+- Rooms have no passwords, so anyone who guesses a room's name can take its seats, start its game, or repeat `join` and `leave` until a member on a slow link is disconnected.
 - Nobody can join a room during its game, and there's no way back to a seat that was left. Nor can a bot be seated or dismissed then.
 - Bots and people share one set of names. `dismiss` of a word that couldn't be a name is refused as `join` would refuse it, and `bot easy` seats a hard bot named easy.
 - `bot` is refused first for a game in progress, then for a full room, and then for a name that's taken.

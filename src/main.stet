@@ -4,11 +4,13 @@
 
 import cli
 import net
+import semaphore { Semaphore }
 import tasks
 import server/listener
 import ./bot
 import ./game
 import ./hall { Shared }
+import ./pace { Busy, Core }
 import ./privacy  // for its proof
 import ./talk
 
@@ -31,7 +33,7 @@ data Options is cli.Cli {
 // The exit code is 2 for a bad option, and 1 for any other failure.
 fn main() {
   Options { listen: address } = cli.read<Options>("bags")
-  with Shared = hall.new() {
+  with Shared = hall.new(), Core = Semaphore(1), Busy = Semaphore(1) {
     has_listened = listener.serve(
       address.host,
       address.port,

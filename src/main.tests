@@ -368,6 +368,37 @@ test "a client that stops reading is dropped, and holds up nobody" with scenario
   })
 }
 
+test "clients who send many slow and quick lines at once each get every reply, in order"
+    with scenarios {
+  with_server(() => {
+    for i in 0..3 { _ = receive("p{i}") }
+    replies = simulate(only: [], () => tasks.map_index(3, i => {
+      send("p{i}", List.filled_by(20, n => "join p{n} room-{i}\npass\nleave\n").join(""))
+    }))
+
+    for i, reply in replies {
+      expect reply
+        == List
+          .filled_by(20, n => """
+            p{n} joined room room-{i}. Here now: p{n}.
+            ! No game has started. Type: start
+            You left the room.
+
+            """)
+          .join("")
+    }
+  })
+}
+
+test "a client that sends slow commands and stops reading holds up nobody else's" with scenarios {
+  with_server(() => {
+    begin(["ann", "bob"])
+    _ = write_bytes("cy", "join cy attic\nleave\n".repeat(3000), 0s)
+    wait(1s)
+    expect send("ann", "pass\n".repeat(100)).count("! It's bob's turn.") == 99
+  })
+}
+
 test "a refusal that names a card goes only to its holder" with scenarios {
   with_server(() => {
     begin(["ann", "bob"])

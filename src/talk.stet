@@ -3,24 +3,30 @@ import net
 import shared_state
 import tasks
 import server/listener
-import ./command { Refused }
+import ./command { Command, Refused }
 import ./hall { Shared }
 import ./help
 import ./input { Unfinished }
+import ./pace { Pace, is_slow }
 
 pub const options: listener.Options = listener.Options {
   idle_timeout: forever,  // Guest.time_left decides this.
   shutdown_timeout: 4s,
   limits: tasks.Limits { cpu: :per_slice(10s), memory: 4 << 20 },
   files_per_connection: 0,
+  queues_new_callers: false,  // It's busy clients who wait, and not new ones.
 
   // A client that stops reading holds a full outbox, and about 170 KB more in buffers.
   memory_per_connection: hall.max_outbox_size + (192 << 10),
 }
 
 // However a connection ends, even in a panic, its Guest is dropped, and that frees its place.
-unique type Guest { client: Int, last_input: MonotonicTime, unfinished: Unfinished = Unfinished() }
-  cleanup disconnect(client)
+unique type Guest {
+  client: Int,
+  last_input: MonotonicTime,
+  unfinished: Unfinished = Unfinished(),
+  pace: Pace,
+} cleanup disconnect(client)
 
 fn disconnect(client: Int) {
   // A shutdown ends every game, and whoever it sends away first hasn't forfeited.
@@ -32,6 +38,7 @@ pub fn handle_connection(edit connection: listener.Connection) {
   var guest = Guest {
     client: shared_state.change(Shared, (state, _) => state.connect()),
     last_input: Clock.monotonic(),
+    pace: Pace(),
   }
 
   connection.send(help.greeting)
@@ -65,7 +72,17 @@ fn Guest.serve_input(edit self, edit connection: listener.Connection) {
   line = @unfinished.add(piece) else return
   if line.is_blank() { return }
   parsed = command.parse(line)
-  shared_state.change(Shared, (state, tx) => state.run(edit tx, @client, parsed))
+  if not is_slow(parsed) { return run(@client, parsed) }
+
+  // Earlier replies needn't wait in line too.
+  connection.flush()
+  @pace.run(connection.buffered_size(), () => run(@client, parsed)) catch tasks.CancelReason(_) {
+    fail listener.EndReason.draining
+  }
+}
+
+fn run(client: Int, parsed: Command) {
+  shared_state.change(Shared, (state, tx) => state.run(edit tx, client, parsed))
 }
 
 // Returns how much longer the client may stay without any more input.

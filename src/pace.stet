@@ -1,0 +1,53 @@
+// Shares the server's one core among clients. Slow commands run one at a time, and between any two
+// of them the server greets newcomers and answers quick lines.
+import semaphore { Semaphore }
+import tasks
+import ./command { Command }
+
+// A client is busy once it has sent more than this many slow commands without a pause, or while
+// more than this many bytes of its input are waiting.
+const max_streak = 3
+const pause = 1s
+const max_backlog = 256
+
+// Every slow command waits in line for Core. A busy client's waits for Busy first, so however many
+// of those there are, only one is ahead of anyone else's. Each has to be given just one permit.
+pub shared port Core = Semaphore
+pub shared port Busy = Semaphore
+
+pub fn is_slow(command: Command) -> Bool {
+  match command {
+    // These may have to choose moves, for a hint or for bots.
+    :hint(_) | :start | :play(_) | :pass | :skip | :leave => true
+    // Or else `bot` and `dismiss` could be repeated to fill the outbox of someone who is in line.
+    :dismiss(_) => true
+    :join(_, _) | :seat_bot(_, _) | :quit => false
+    :look | :history | :hand | :preview(_) | :why(_) | :rules | :help => false
+  }
+}
+
+// One client's slow commands: how many it has sent since it paused, and when the last one ran.
+pub type Pace { streak: Int = 0, last_ran: MonotonicTime }
+
+pub fn Pace.new() -> Pace { Pace { last_ran: Clock.monotonic() } }
+
+// Waits in line, and then does the work of a slow command. `backlog` is the size of the input
+// that's waiting behind it.
+pub fn Pace.run<E>(edit self, backlog: Int, work: fn() fails E) fails E | tasks.CancelReason {
+  if Clock.monotonic() - @last_ran >= pause { @streak = 0 }
+  @streak += 1
+  if @streak > max_streak or backlog > max_backlog {
+    semaphore.with_permit(Busy, () => @run_alone(work))
+  } else {
+    @run_alone(work)
+  }
+}
+
+fn Pace.run_alone<E>(edit self, work: fn() fails E) fails E | tasks.CancelReason {
+  semaphore.with_permit(Core, () => {
+    // The work never waits, so this is when other tasks run, and find the permit taken.
+    _ = tasks.sleep(0s)
+    @last_ran = Clock.monotonic()
+    work()
+  })
+}
