@@ -1,9 +1,12 @@
 // Fills the built server with clients that each hold as much of its memory as they can. It has to
-// turn newcomers away before it runs out, and cut nobody off.
+// turn newcomers away before it runs out, and cut nobody off. Nor may it put out someone who is
+// still reading the greeting.
+import error
 import exec
 import net
 import settings
 import sockets
+import tasks
 
 const most_clients = 500  // More than fit in the server's memory.
 
@@ -50,7 +53,50 @@ fn fill_server(port: net.Port) -> List<net.Conn> {
   panic("the server never said that it was full")
 }
 
-fn main() {
+fn play_beside_stalled_clients(port: net.Port) {
+  players = List.filled_by(4, _ => net.connect("127.0.0.1", port))
+  for seat, player in players { _ = ask(player, "join p{seat}") }
+  _ = ask(players[0], "start")
+
+  crowd = fill_server(port)
+  for seat, player in players {
+    if not ask(player, "look\npass").contains("p{seat} passes") {
+      panic("the game didn't go on beside {crowd.size} stalled clients")
+    }
+  }
+}
+
+// Returns a client that has been welcomed, or none if it was told just that the server is full.
+fn arrive(port: net.Port) -> net.Conn? {
+  client = net.connect("127.0.0.1", port)
+  first = (client.next() else panic("the server hung up")).utf8_lossy()
+  if first.starts_with("Welcome") { return client }
+  if first != "The server is full. Try again later.\n" or client.next() is not none {
+    panic("a newcomer was told {first}")
+  }
+
+  none
+}
+
+fn linger_over_greeting(port: net.Port) {
+  dee = arrive(port) else panic("an empty server was full")
+  var others = List<net.Conn>()
+  while arrive(port) is some(other) {
+    if others.size == most_clients { panic("the server never said that it was full") }
+    _ = ask(other, "help")
+    others.push(other)
+  }
+
+  _ = tasks.sleep(10s)
+  if arrive(port) is not none { panic("eve was let into a full server") }
+  if ask(dee, "join dee") != "dee joined room main. Here now: dee.\n{end_mark}" {
+    panic("dee couldn't join")
+  }
+
+  for other in others { _ = ask(other, "help") }
+}
+
+fn with_server(work: fn(net.Port) fails error.Error) {
   program = Env.get("PROGRAM") else panic("PROGRAM isn't set")
   port = settings.port("PORT") else panic("PORT isn't set")
   command = exec.any_program(program, ["--listen", "127.0.0.1:{port}"])
@@ -63,16 +109,11 @@ fn main() {
 
   if Exec.stream(server, :output)?.next() is none { panic("the server didn't start") }
 
-  players = List.filled_by(4, _ => net.connect("127.0.0.1", port))
-  for seat, player in players { _ = ask(player, "join p{seat}") }
-  _ = ask(players[0], "start")
-
-  crowd = fill_server(port)
-  for seat, player in players {
-    if not ask(player, "look\npass").contains("p{seat} passes") {
-      panic("the game didn't go on beside {crowd.size} stalled clients")
-    }
-  }
-
+  work(port)
   _ = exec.stop(server, :kill, 10s)
+}
+
+fn main() {
+  with_server(play_beside_stalled_clients)
+  with_server(linger_over_greeting)
 }
