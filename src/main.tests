@@ -4,6 +4,7 @@ import tasks
 import server/scenarios { checkpoint, close, send_sigterm, wait, write_bytes }
 import ./cards { Card }
 import ./helpers { sample_hand }
+import ./help
 
 fn with_server(scenario: fn()) {
   scenarios.run(main, settings: ["--listen", "127.0.0.1:8090"], scenario)
@@ -735,6 +736,75 @@ test "whatever is typed, a client is dropped just as its hour runs out, and neve
       }
 
       wait(began + 1m * (minute + 1) - Clock.monotonic())
+    }
+  })
+}
+
+const places = 4
+
+// A scene has no memory limit, so main would take far too many clients to fill.
+fn small_server() -> u8 {
+  with Shared = hall.new(), Core = Semaphore(1), Busy = Semaphore(1) {
+    expect listener.serve(
+      "127.0.0.1",
+      8090,
+      listener.Options { ..talk.options, max_connections: places },
+      _ => {},
+      connection => talk.handle_connection(edit connection),
+      talk.send_goodbye,
+    )
+  }
+
+  0
+}
+
+type Visitor = ann | bob | cy | di | eve | flo
+type Visit = arrive(Visitor) | type_part(Visitor) | type_line(Visitor) | hang_up(Visitor) | doze
+type Visits = List<Visit> where it.size <= 20
+
+test "nobody who was welcomed makes way for a newcomer, who gets in just if there's a free place" (
+  visits: Visits,
+) with scenarios {
+  scenarios.run(small_server, () => {
+    // How many times each connected client has dozed since its last input. Three make over an hour.
+    var dozes = Map<Text, Int>()
+    for visit in Visitor.all.map(who => Visit.arrive(who)) + visits {
+      match visit {
+        :arrive(who) => if not dozes.has(who.name) {
+          reply = write_bytes(who.name, "", 1s)
+          if dozes.size < places {
+            expect reply.bytes() == help.greeting and not reply.is_closed()
+            dozes[who.name] = 0
+          } else {
+            expect reply.bytes() == "The server is full. Try again later.\n" and reply.is_closed()
+            close(who.name)
+          }
+        }
+        :type_part(who) => if dozes.has(who.name) {
+          expect send(who.name, " ") == ""
+          dozes[who.name] = 0
+        }
+        :type_line(who) => if dozes.has(who.name) {
+          expect send(who.name, "help\n") == help.commands
+          dozes[who.name] = 0
+        }
+        :hang_up(who) => if dozes.swap_remove(who.name) is not none { close(who.name) }
+        :doze => {
+          wait(25m)
+          for name in dozes.keys() { dozes.increment(name) }
+        }
+      }
+
+      wait(6s)
+      for name in dozes.keys() {
+        if dozes.get(name) == 3 {
+          expect receive(name) == silence_goodbye
+          close(name)
+          _ = dozes.swap_remove(name)
+        } else {
+          expect receive(name) == ""
+        }
+      }
     }
   })
 }
