@@ -22,6 +22,7 @@
 16. The history lists each turn of the game once, in the order taken, and all that it says is true.
 17. Asking for the history changes nothing, and only I get the reply.
 18. Within the load that README.md gives, I'm answered within two seconds, even if I've only just connected.
+19. Once I've been welcomed, nobody else's arrival ends my connection.
 
 ## Other rules that a player would notice
 - A thing that could only get in by assuming itself is out, and costs nothing, so a bag of "every bag that holds itself" doesn't hold itself.
@@ -54,4 +55,4 @@
 - An explanation stops after 20 steps, and any step can be asked about in turn.
 - Unless it's waiting for a rival's move, a client is dropped an hour after the latest of its last input, the start of its current turn, and the end of the last game that it played in. Part of a line counts as input. No other news restarts that hour, and nor does the end of a game that it left earlier. A player who is dropped on their own turn forfeits.
 - A client is disconnected once 64 KB is waiting to be sent to it.
-- The server admits at most one client for each 512 KB of its memory limit, and tells any more that it's full.
+- The server admits at most one client for each 512 KB of its memory limit, and tells any more only that it's full, with no greeting.

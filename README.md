@@ -79,6 +79,8 @@ A choice usually takes about 2 ms, and the slowest hand that was measured took 6
 
 There's no limit on a client's pace, but one that asks for hints or plays without a pause waits behind the others. With up to fifty such connections, everyone else gets their greeting and each reply within two seconds, however recently they connected.
 
+A full server turns newcomers away, and never puts out a client that it has greeted, whether or not that client has typed. An hour of silence frees a place, so silent connections can keep a server full for an hour.
+
 ## What's proved, and what's tested
 
 The proofs cover every input, for calls that return. That the server never panics isn't proved. A panic ends one connection, and drops the change that it was making.
@@ -145,7 +147,7 @@ The order of ties is only tested, against a slow model that tries all that a pla
 
 - The wording of the reasoning, and that following an unsettled thing's needs leads to a circle with a "not" in it. On hundreds of boards, every step of every answer is read back from its words, and checked against the board and the slow model.
 - The wording of the board, a try and the scoring. Through games of random moves, they're read back and checked against each other and against the answers to `why`.
-- The server: reading commands, rooms, seating and dismissing bots, the seats in each new game, when `skip` is allowed, that a refused line changes nothing, that a shutdown names no winner, when a client is dropped for silence and that a waiting player isn't, that an unfinished line costs nothing more than silence, and how it copes with players who act at once, drop out or stop reading. On the built program, test/run.stet plays fifty games at once, then twenty with three bots each, whose moves have to come within two seconds, and test/crowd.stet fills the server with clients that have stopped reading.
+- The server: reading commands, rooms, seating and dismissing bots, the seats in each new game, when `skip` is allowed, that a refused line changes nothing, that a shutdown names no winner, when a client is dropped for silence and that a waiting player isn't, that an unfinished line costs nothing more than silence, that a full server puts nobody out, and how it copes with players who act at once, drop out or stop reading. On the built program, test/run.stet plays fifty games at once, then twenty with three bots each, whose moves have to come within two seconds, and test/crowd.stet fills the server with clients that have stopped reading.
 - How long anyone waits. src/pace.tests checks who goes first among drawn crowds of busy clients, and test/run.stet times newcomers beside fifty connections that are busy in each of six ways. Its times are for the optimized build, so run it with `stet test --thorough --scripts`.
 
 ## The code

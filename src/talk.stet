@@ -14,6 +14,7 @@ pub const options: listener.Options = listener.Options {
   shutdown_timeout: 4s,
   limits: tasks.Limits { cpu: :per_slice(10s), memory: 4 << 20 },
   files_per_connection: 0,
+  evict_when_full: :never,
   queues_new_callers: false,  // It's busy clients who wait, and not new ones.
 
   // A client that stops reading holds a full outbox, and about 170 KB more in buffers.
