@@ -1,7 +1,7 @@
 # Notes
 
 ## Open questions about the spec
-1. **Should `history` show the hand that a rival traded in?** The ticket for `history` asks for "the hand that a pass traded in", but rules 6 and 9 keep a rival's hand and the deck from me, and the ticket doesn't lift them. Those five cards were never played, and may be drawn again. So today I'm shown only the hands that I traded in, even after the game, and a rival's or a bot's pass is just its one line. To show them all, rules 6 and 9 would need an exception for traded hands.
+None.
 
 ## Rules that must always hold
 1. Nothing is in a bag unless that follows from the labels without assuming itself.
@@ -47,7 +47,7 @@
 - Players who tie share the win.
 - Seats go by the order of joining. For each later game in the room, those who stayed move up, newcomers sit after them, and whoever had the first seat goes last. A player who leaves and comes back is a newcomer. All of that goes for bots too.
 - A finished game can be looked at and asked about until the next one starts.
-- In the history, a traded hand belongs to a seat and not to a name. Someone who joins after the game is shown none, even if they played in it or take a player's name.
+- The history shows a traded hand only to the seat that traded it, even after the game. It belongs to the seat and not to a name. Someone who joins after the game is shown none, even if they played in it or take a player's name.
 - A covered label, or a hand that's traded in, goes under the deck in order. Counting cards is fair, since `rules` tells everyone so.
 - Two blanks may name the same bag.
 - A step about an unsettled thing gives all that one way into the bag needs, and says which of that is sure and which is unsettled. The steps after it follow its first unsettled need, which it names if there are several. Sure needs get no steps.

@@ -73,9 +73,11 @@ A bot moves as soon as its turn comes. It weighs every legal play by the totals 
 - Ties go to the lowest card number, then to the earliest letter for its own bag, for the first blank, and for the second.
 - It passes unless some play is strictly better, by its level's measure, than the board as it stands.
 
-A choice usually takes about 2 ms, and the slowest hand that was measured took 60 ms. All rooms share one core, so if more than about a hundred set three bots moving at the same instant, the last of them wait over two seconds.
+A choice usually takes about 2 ms, and the slowest hand that was measured took 85 ms.
 
 ## Load
+
+All rooms share one core. Bots keep to two seconds in up to fifty rooms that set three of them moving at the same instant. That limit depends on the machine: with fifty, the slowest turn took 1.3 seconds on one, and 2.5 on another.
 
 There's no limit on a client's pace, but one that asks for hints or plays without a pause waits behind the others. With up to fifty such connections, everyone else gets their greeting and each reply within two seconds, however recently they connected.
 

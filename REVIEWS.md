@@ -40,3 +40,5 @@ The six questions above are still open. This review adds two, and narrows the fi
 8. **On a full server, a newcomer can be put out after being welcomed.** One who had typed nothing for six seconds was told "The server is full. Try again later." when another connected and took the place. Clients that had sent a line kept theirs. This is how the server library makes room, but NOTES.md speaks only of refusing the extra client.
 
 On question 1: the long wait was seen only on a connection that was a few seconds old. With 40 connections flooding `hint`, a player who had just connected waited 8 to 11 seconds for a first pair of lines. One who had been connected for over ten seconds waited at most 0.05. That fits the library's rule that new clients wait in line while it's overloaded, so games that are under way seem to be spared.
+
+The owner has since decided all eight questions. Numbers 1, 6, 7 and 8 were faults, and are mended. The rest stay as the game plays.
