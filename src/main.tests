@@ -26,6 +26,56 @@ fn gather(names: [Str], room: Str = "main") {
   for name in names { _ = receive(name) }
 }
 
+fn begin(names: [Str]) {
+  gather(names)
+  expect send(names[0], "start\n").starts_with("The game begins.")
+  for name in names { _ = receive(name) }
+}
+
+// Makes the next shuffle put these cards on top, by undoing its swaps from the last to the first.
+fn deal_next(top: [Card]) {
+  pack = cards.full_deck()
+  var order = List<Int>(), rest = List.filled_by(pack.size, at => at)
+  for card in top {
+    order.push(rest.remove(rest.find_where(at => pack[at] == card) else panic("the deck has it")))
+  }
+
+  order.append(rest)
+  var swaps = List<Int>()
+  for at in reverse 1..pack.size {
+    from = order.find(at) else panic("each card has a place")
+    order.swap(at, from)
+    swaps.push(from)
+  }
+
+  for from in swaps.reversed() { Random.below.answer_next(from) }
+}
+
+// With these, ann can label A "everything not in D", by `play 1 A D`.
+const opening_hand: List<Card> = [:outside] + List.filled(4, Card.non_holders_of)
+
+// Returns the numbered lines of a hand.
+fn cards_in(text: Str) -> List<Text> {
+  text.lines().filter(line => line.get(3) == '.').map(line => copy line[5..])
+}
+
+// Returns the arguments that put a player's first card on `bag`, with `rival` in any blanks.
+fn first_card(name: Str, bag: Str, rival: Str) -> Text {
+  "1 {bag}{" {rival}".repeat(cards_in(send(name, "hand\n"))[0].count("_"))}"
+}
+
+// ann stays connected for this many minutes without moving, by typing `look` every 50.
+fn stall(minutes: Int) {
+  for _ in 0..minutes / 50 {
+    wait(50m)
+    expect send("ann", "look\n").ends_with("it's ann's turn.\n")
+  }
+
+  wait(1m * (minutes % 50))
+}
+
+const silence_goodbye = "You've been silent for too long. Goodbye.\n"
+
 test "players in a room hear who comes and goes, and other rooms don't" with scenarios {
   with_server(() => {
     gather(["ann"])
@@ -51,6 +101,15 @@ test "a name is free again once its connection drops or quits" with scenarios {
     expect reply.bytes() == "Goodbye.\n"
     expect reply.is_closed()
     expect receive("ann").ends_with("bob left.\n")
+  })
+}
+
+test "an unknown word is refused, in a game or out of one" with scenarios {
+  with_server(() => {
+    begin(["ann", "bob"])
+    _ = receive("cy")
+    expect send(each("bob", "cy"), "{each("dance", "peek")}\n")
+      == "! That isn't a command. For a list, type: help\n"
   })
 }
 
@@ -85,7 +144,7 @@ test "a player is dropped after an hour of silence" with scenarios {
     wait(59m)
     expect receive("ann") == ""
     wait(2m)
-    expect receive("ann") == "You've been silent for too long. Goodbye.\n"
+    expect receive("ann") == silence_goodbye
   })
 }
 
@@ -97,11 +156,6 @@ test "a shutdown says goodbye, and doesn't wait for the players" with scenarios 
     expect receive("ann") == "The server is shutting down. Goodbye.\n"
     expect since.exit_codes() == [0]
   })
-}
-
-// Returns the numbered lines of a hand.
-fn cards_in(text: Str) -> List<Text> {
-  text.lines().filter(line => line.get(3) == '.').map(line => copy line[5..])
 }
 
 test "a game needs two players, and each sees only their own hand" with scenarios {
@@ -135,17 +189,6 @@ test "players who start at once get one game" with scenarios {
     // A refusal never arrives ahead of the news that explains it.
     expect replies.all(reply => reply.starts_with("The game begins."))
   })
-}
-
-fn begin(names: [Str]) {
-  gather(names)
-  expect send(names[0], "start\n").starts_with("The game begins.")
-  for name in names { _ = receive(name) }
-}
-
-// Returns the arguments that put a player's first card on `bag`, with `rival` in any blanks.
-fn first_card(name: Str, bag: Str, rival: Str) -> Text {
-  "1 {bag}{" {rival}".repeat(cards_in(send(name, "hand\n"))[0].count("_"))}"
 }
 
 test "a label is played only in turn and on your own bag, and trying it changes nothing"
@@ -338,13 +381,6 @@ test "the greeting and the help say how to play alone" with scenarios {
   })
 }
 
-test "there's no command to peek at the deck" with scenarios {
-  with_server(() => {
-    begin(["ann", "bob"])
-    expect send("bob", "peek\n") == "! That isn't a command. For a list, type: help\n"
-  })
-}
-
 test "the rules tell everyone that cards can be counted" with scenarios {
   with_server(() => {
     expect send("ann", "rules\n")
@@ -465,22 +501,11 @@ test "news from the room doesn't keep a silent player connected" with scenarios 
     }
 
     wait(3m)
-    expect receive("ann") == "You've been silent for too long. Goodbye.\n"
+    expect receive("ann") == silence_goodbye
   })
 }
 
-const silence_goodbye = "You've been silent for too long. Goodbye.\n"
 const bob_wins = "ann left.\nThe game is over: bob wins! Type start to play again.\n"
-
-// ann stays connected for this many minutes without moving, by typing `look` every 50.
-fn stall(minutes: Int) {
-  for _ in 0..minutes / 50 {
-    wait(50m)
-    expect send("ann", "look\n").ends_with("it's ann's turn.\n")
-  }
-
-  wait(1m * (minutes % 50))
-}
 
 test "a player who is waiting for a rival's move isn't dropped for silence" with scenarios {
   with_server(() => {
@@ -809,28 +834,6 @@ test "nobody who was welcomed makes way for a newcomer, who gets in just if ther
   })
 }
 
-// Makes the next shuffle put these cards on top, by undoing its swaps from the last to the first.
-fn deal_next(top: [Card]) {
-  pack = cards.full_deck()
-  var order = List<Int>(), rest = List.filled_by(pack.size, at => at)
-  for card in top {
-    order.push(rest.remove(rest.find_where(at => pack[at] == card) else panic("the deck has it")))
-  }
-
-  order.append(rest)
-  var swaps = List<Int>()
-  for at in reverse 1..pack.size {
-    from = order.find(at) else panic("each card has a place")
-    order.swap(at, from)
-    swaps.push(from)
-  }
-
-  for from in swaps.reversed() { Random.below.answer_next(from) }
-}
-
-// With these, ann can label A "everything not in D", by `play 1 A D`.
-const opening_hand: List<Card> = [:outside] + List.filled(4, Card.non_holders_of)
-
 test "a hint is a play and what trying it shows, and nobody else hears it" with scenarios {
   with_server(() => {
     deal_next([:colored(:red), :outside, :all_bags, :outside, :inside])
@@ -933,17 +936,21 @@ test "any person may dismiss a bot, which stays when the one who seated it goes"
 
 type Exit = quit | leave | drop | silence
 
+fn depart(name: Str, exit: Exit) {
+  _ = receive(name)
+  match exit {
+    :quit => expect send(name, "quit\n") == "Goodbye.\n"
+    :leave => expect send(name, "leave\n") == "You left the room.\n"
+    :drop => close(name)
+    :silence => wait(61m)
+  }
+}
+
 test "a room, its bots and its game go with its last person" with scenarios {
   with_server(() => {
     gather(["ann"])
     _ = send("ann", "bot rob\nbot sam\n{each("start", "")}\n")
-    match each(Exit.all) {
-      :quit => _ = send("ann", "quit\n")
-      :leave => expect send("ann", "leave\n") == "You left the room.\n"
-      :drop => close("ann")
-      :silence => wait(61m)
-    }
-
+    depart("ann", each(Exit.all))
     _ = receive("bob")
     expect send("bob", "join rob\n") == "rob joined room main. Here now: rob.\n"
     expect send("bob", "look\n") == "! No game has started. Type: start\n"
@@ -1045,13 +1052,7 @@ const rob_ends_the_round: List<Text> = [
 
 test "a bot moves when the player before it goes, however they go" with scenarios {
   before_a_bots_turn(() => {
-    match each(Exit.all) {
-      :quit => _ = send("bob", "quit\n")
-      :leave => _ = send("bob", "leave\n")
-      :drop => close("bob")
-      :silence => wait(61m)
-    }
-
+    depart("bob", each(Exit.all))
     expect story(receive("ann"))
       == ["bob left."]
         + rob_ends_the_round
