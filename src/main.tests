@@ -1,24 +1,43 @@
 // These tests run the real main on a simulated network and clock.
-import random
 import tasks
 import server/scenarios { checkpoint, close, send_sigterm, wait, write_bytes }
 import ./cards { Card }
 import ./helpers { sample_hand }
 import ./help
 
-fn with_server(scenario: fn()) {
+pub fn with_server(scenario: fn()) {
   scenarios.run(main, settings: ["--listen", "127.0.0.1:8090"], scenario)
 }
 
+pub const places = 4
+
+// A scene has no memory limit, so main would take far too many clients to fill.
+fn small_server() -> u8 {
+  with Shared = hall.new(), Core = Semaphore(1), Busy = Semaphore(1) {
+    expect listener.serve(
+      "127.0.0.1",
+      8090,
+      listener.Options { ..talk.options, max_connections: places },
+      _ => {},
+      connection => talk.handle_connection(edit connection),
+      talk.send_goodbye,
+    )
+  }
+
+  0
+}
+
+pub fn with_small_server(scenario: fn()) { scenarios.run(small_server, scenario) }
+
 // Sends text on the named connection, which stays open, and returns what arrives within a second.
-fn send(connection: Str, text: Str) -> Text {
+pub fn send(connection: Str, text: Str) -> Text {
   write_bytes(connection, text, 1s).bytes().utf8_lossy()
 }
 
-fn receive(connection: Str) -> Text { send(connection, "") }
+pub fn receive(connection: Str) -> Text { send(connection, "") }
 
 // Connects each name, has it join the room, and reads all that they've been sent.
-fn gather(names: [Str], room: Str = "main") {
+pub fn gather(names: [Str], room: Str = "main") {
   for name in names {
     expect send(name, "join {name} {room}\n").contains("{name} joined")
   }
@@ -26,14 +45,14 @@ fn gather(names: [Str], room: Str = "main") {
   for name in names { _ = receive(name) }
 }
 
-fn begin(names: [Str]) {
+pub fn begin(names: [Str]) {
   gather(names)
   expect send(names[0], "start\n").starts_with("The game begins.")
   for name in names { _ = receive(name) }
 }
 
 // Makes the next shuffle put these cards on top, by undoing its swaps from the last to the first.
-fn deal_next(top: [Card]) {
+pub fn deal_next(top: [Card]) {
   pack = cards.full_deck()
   var order = List<Int>(), rest = List.filled_by(pack.size, at => at)
   for card in top {
@@ -52,20 +71,20 @@ fn deal_next(top: [Card]) {
 }
 
 // With these, ann can label A "everything not in D", by `play 1 A D`.
-const opening_hand: List<Card> = [:outside] + List.filled(4, Card.non_holders_of)
+pub const opening_hand: List<Card> = [:outside] + List.filled(4, Card.non_holders_of)
 
 // Returns the numbered lines of a hand.
-fn cards_in(text: Str) -> List<Text> {
+pub fn cards_in(text: Str) -> List<Text> {
   text.lines().filter(line => line.get(3) == '.').map(line => copy line[5..])
 }
 
 // Returns the arguments that put a player's first card on `bag`, with `rival` in any blanks.
-fn first_card(name: Str, bag: Str, rival: Str) -> Text {
+pub fn first_card(name: Str, bag: Str, rival: Str) -> Text {
   "1 {bag}{" {rival}".repeat(cards_in(send(name, "hand\n"))[0].count("_"))}"
 }
 
 // ann stays connected for this many minutes without moving, by typing `look` every 50.
-fn stall(minutes: Int) {
+pub fn stall(minutes: Int) {
   for _ in 0..minutes / 50 {
     wait(50m)
     expect send("ann", "look\n").ends_with("it's ann's turn.\n")
@@ -74,7 +93,7 @@ fn stall(minutes: Int) {
   wait(1m * (minutes % 50))
 }
 
-const silence_goodbye = "You've been silent for too long. Goodbye.\n"
+pub const silence_goodbye = "You've been silent for too long. Goodbye.\n"
 
 test "players in a room hear who comes and goes, and other rooms don't" with scenarios {
   with_server(() => {
@@ -135,26 +154,6 @@ test "of five who join at once, four get in" with scenarios {
   with_server(() => {
     replies = simulate(only: [], () => tasks.map_index(5, i => send("p{i}", "join p{i}\n")))
     expect replies.count(reply => reply.contains("! Room main is full.")) == 1
-  })
-}
-
-test "a player is dropped after an hour of silence" with scenarios {
-  with_server(() => {
-    gather(["ann"])
-    wait(59m)
-    expect receive("ann") == ""
-    wait(2m)
-    expect receive("ann") == silence_goodbye
-  })
-}
-
-test "a shutdown says goodbye, and doesn't wait for the players" with scenarios {
-  with_server(() => {
-    gather(["ann"])
-    since = checkpoint()
-    send_sigterm()
-    expect receive("ann") == "The server is shutting down. Goodbye.\n"
-    expect since.exit_codes() == [0]
   })
 }
 
@@ -251,49 +250,6 @@ test "the game goes on without those who drop out, until one player is left" wit
     expect send("bob", "pass\n").ends_with("it's di's turn.\n")
     _ = send("bob", "leave\n")
     expect receive("di").ends_with("The game is over: di wins! Type start to play again.\n")
-  })
-}
-
-test "a player who is still being answered at a shutdown isn't told that they won" with scenarios {
-  with_server(() => {
-    begin(["ann", "bob"])
-    _ = write_bytes("bob", "rules\n".repeat(500), 0s)
-    (_, to_bob) = tasks.all(send_sigterm, () => {
-      wait(100ms)
-      expect send("ann", "hand\n").ends_with("The server is shutting down. Goodbye.\n")
-      receive("bob")
-    })
-
-    expect to_bob.ends_with("The server is shutting down. Goodbye.\n")
-    expect not to_bob.contains("bob wins")
-  })
-}
-
-type Activity = idle | typing | behind
-
-test "whatever the players are doing, a shutdown sends them only their replies and a goodbye"
-    with scenarios {
-  names = ["ann", "bob", "cy"][..each(2, 3)]
-  activities = names.map(_ => each(Activity.all))
-  with_server(() => {
-    begin(names)
-    rules = send(names[0], "rules\n")
-    for seat, name in names {
-      if activities[seat] is :behind { _ = write_bytes(name, "rules\n".repeat(200), 0s) }
-    }
-
-    (_, during) = tasks.all(send_sigterm, () => List.filled_by(names.size, seat => {
-      match activities[seat] {
-        :idle => ""
-        :typing => send(names[seat], "rules\n")
-        :behind => receive(names[seat])
-      }
-    }))
-
-    for seat, name in names {
-      heard = if activities[seat] is :idle { receive(name) } else { during[seat] }
-      expect heard.replace(rules, "") == "The server is shutting down. Goodbye.\n"
-    }
   })
 }
 
@@ -491,115 +447,6 @@ test "a line may have 256 bytes, and no more" with scenarios {
   })
 }
 
-test "news from the room doesn't keep a silent player connected" with scenarios {
-  with_server(() => {
-    gather(["ann", "bob"])
-    for _ in 0..2 {
-      wait(29m)
-      _ = send("bob", "leave\njoin bob\n")
-      expect receive("ann").ends_with("Here now: ann, bob.\n")
-    }
-
-    wait(3m)
-    expect receive("ann") == silence_goodbye
-  })
-}
-
-const bob_wins = "ann left.\nThe game is over: bob wins! Type start to play again.\n"
-
-test "a player who is waiting for a rival's move isn't dropped for silence" with scenarios {
-  with_server(() => {
-    begin(["ann", "bob"])
-    stall(180)
-    expect receive("bob") == ""
-    _ = send("ann", "pass\n")
-    expect receive("bob").ends_with("it's bob's turn.\n")
-    wait(59m)
-    expect send("bob", "pass\n").starts_with("bob passes")
-  })
-}
-
-test "a host who waited for a rival gets a whole hour for the first turn" with scenarios {
-  with_server(() => {
-    gather(["ann"])
-    wait(59m)
-    _ = send("bob", "join bob\nstart\n")
-    wait(59m)
-    expect receive("ann").ends_with("it's ann's turn.\n")
-    wait(2m)
-    expect receive("ann") == silence_goodbye
-    expect receive("bob") == bob_wins
-  })
-}
-
-test "if both are silent, the mover forfeits, and the winner gets an hour from the game's end"
-    with scenarios {
-  with_server(() => {
-    begin(["ann", "bob"])
-    wait(61m)
-    expect receive("ann") == silence_goodbye
-    expect receive("bob") == bob_wins
-    wait(58m)
-    expect receive("bob") == ""
-    wait(2m)
-    expect receive("bob") == silence_goodbye
-  })
-}
-
-test "of three silent players, only the one whose turn it is gets dropped" with scenarios {
-  with_server(() => {
-    begin(["ann", "bob", "cy"])
-    stall(120)
-    expect send("ann", "pass\n").ends_with("it's bob's turn.\n")
-    wait(61m)
-    expect receive("bob").ends_with("it's bob's turn.\n{silence_goodbye}")
-    expect receive("ann") == "bob left.\nRound 1 of 6: it's cy's turn.\n"
-    expect receive("cy").ends_with("it's cy's turn.\n")
-  })
-}
-
-// Runs a scene in which bob has waited for ann's first move, in silence, for over an hour.
-fn after_long_wait(scenario: fn()) {
-  with_server(() => {
-    begin(["ann", "bob"])
-    stall(100)
-    scenario()
-  })
-}
-
-test "after a long wait, lines are read as usual" with scenarios {
-  after_long_wait(() => {
-    match each(0..3) {
-      0 => expect send("bob", "pass\npass\n") == "! It's ann's turn.\n".repeat(2)
-      1 => expect send("bob", "{"x".repeat(5000)}\n") == "! That line is too long.\n"
-      else => {
-        expect send("bob", "lo") == ""
-        stall(59)
-        expect send("bob", "ok\n").ends_with("it's ann's turn.\n")
-      }
-    }
-
-    reply = write_bytes("bob", "quit\n", 1s)
-    expect reply.bytes() == "Goodbye.\n" and reply.is_closed()
-  })
-}
-
-test "after a long wait, a dropped connection still forfeits" with scenarios {
-  after_long_wait(() => {
-    close("bob")
-    expect receive("ann").starts_with("bob left.\nThe game is over: ann wins!")
-  })
-}
-
-test "after a long wait, a shutdown still says goodbye" with scenarios {
-  after_long_wait(() => {
-    since = checkpoint()
-    send_sigterm()
-    expect receive("bob") == "The server is shutting down. Goodbye.\n"
-    expect since.exit_codes() == [0]
-  })
-}
-
 test "a waiting player can finish a line three hours later" with scenarios {
   with_server(() => {
     begin(["ann", "bob"])
@@ -611,21 +458,6 @@ test "a waiting player can finish a line three hours later" with scenarios {
   })
 }
 
-test "a stray key while waiting leaves a player the whole hour for their turn" with scenarios {
-  with_server(() => {
-    begin(["ann", "bob"])
-    expect send("bob", " ") == ""
-    stall(58)
-    _ = send("ann", "pass\n")
-    expect receive("bob").ends_with("it's bob's turn.\n")
-    wait(59m)
-    expect receive("bob") == "" and receive("ann") == ""
-    wait(2m)
-    expect receive("bob") == silence_goodbye
-    expect receive("ann") == "bob left.\nThe game is over: ann wins! Type start to play again.\n"
-  })
-}
-
 test "a line that's too long is refused when it ends, even three hours later" with scenarios {
   with_server(() => {
     begin(["ann", "bob"])
@@ -634,55 +466,6 @@ test "a line that's too long is refused when it ends, even three hours later" wi
     stall(180)
     expect send("bob", "\n") == "! That line is too long.\n"
     expect send("bob", "hand\n") == dealt
-  })
-}
-
-test "part of a line starts a client's hour again" with scenarios {
-  with_server(() => {
-    gather(["ann"])
-    wait(30m)
-    expect send("ann", "lo") == ""
-    wait(59m)
-    expect receive("ann") == ""
-    wait(2m)
-    expect receive("ann") == silence_goodbye
-  })
-}
-
-test "a player who is skipped just as their hour ends is either dropped first or stays"
-    with scenarios {
-  with_server(() => {
-    gather(["ann", "bob", "cy"])
-    began = Clock.monotonic()
-    _ = send("ann", "start\n")
-    wait(began + 1h + 1ms * each(-2..=2) - Clock.monotonic())
-    heard = simulate(only: [], () => send("bob", "skip\n"))
-    wait(1m)
-    expect receive("ann").ends_with(silence_goodbye) != heard.contains("ann is skipped.")
-  })
-}
-
-// Each side of a line's limit, and more than the listener reads at once.
-const unfinished_sizes: List<Int> = [1, 256, 257, 258, 5000, 200_000]
-
-type Event = move | rival_drops | shutdown | long_wait
-
-test "a player with an unfinished line of any size is treated just as a silent one is"
-    with scenarios {
-  size = each(unfinished_sizes)
-  event = each(Event.all)
-  with_server(() => {
-    begin(["ann", "bob", "cy", "di"])
-    expect send("cy", "x".repeat(size)) == ""
-    match event {
-      :move => _ = send("ann", "pass\n")
-      :rival_drops => close("ann")
-      :shutdown => send_sigterm()
-      :long_wait => wait(61m)
-    }
-
-    heard = receive("di")
-    expect heard != "" and receive("cy") == heard
   })
 }
 
@@ -708,81 +491,6 @@ test "lines get the same replies however they're split, with hours between the p
   })
 }
 
-// The rule for silence, worked out from just what one client has typed and heard.
-data Silence { hour_began: Int, is_waiting: Bool = false }
-
-fn Silence.hear(edit self, name: Str, minute: Int, text: Str) {
-  for line in text.lines() {
-    if line.starts_with("Round ") and line.ends_with("'s turn.") {
-      self = Silence { hour_began: minute, is_waiting: not line.ends_with("it's {name}'s turn.") }
-    } else if line.starts_with("The game is over:") or line == "You left the room." {
-      self = Silence { hour_began: minute }
-    }
-  }
-}
-
-test "whatever is typed, a client is dropped just as its hour runs out, and never while it waits"
-    with scenarios {
-  var rng = random.new(each(0..20))
-  leaves_lines_unfinished = each(false, true)
-  names = ["ann", "bob", "cy"]
-  with_server(() => {
-    began = Clock.monotonic()
-    var connected = Map<Text, Silence>()
-    for minute in 0..600 {
-      // Seven doesn't divide 60, so no line races with the end of an hour.
-      if minute % 7 == 0 and rng.below(4) > 0 {
-        typist = names[rng.below(names.size)]
-        join = "join {typist}\nstart"
-        lines = [join, join, join, "pass", "pass", "skip", "leave", "hand", "dance", ""]
-        edit silence = connected.get_or_insert(typist, Silence { hour_began: minute })
-        silence.hour_began = minute
-        typed = if leaves_lines_unfinished and rng.below(3) == 0 {
-          " ".repeat(unfinished_sizes[rng.below(unfinished_sizes.size)])
-        } else {
-          "{lines[rng.below(lines.size)]}\n"
-        }
-
-        silence.hear(typist, minute, send(typist, typed))
-      }
-
-      wait(10s)
-      for name in connected.keys() {
-        edit silence = connected.get(name) else panic("it's a key")
-        is_due = not silence.is_waiting and minute - silence.hour_began >= 60
-        reply = write_bytes(name, "", 1s)
-        expect reply.is_closed() == is_due
-        expect reply.bytes().ends_with(silence_goodbye) == is_due
-        silence.hear(name, minute, reply.bytes().utf8_lossy())
-        if is_due {
-          close(name)
-          _ = connected.swap_remove(name)
-        }
-      }
-
-      wait(began + 1m * (minute + 1) - Clock.monotonic())
-    }
-  })
-}
-
-const places = 4
-
-// A scene has no memory limit, so main would take far too many clients to fill.
-fn small_server() -> u8 {
-  with Shared = hall.new(), Core = Semaphore(1), Busy = Semaphore(1) {
-    expect listener.serve(
-      "127.0.0.1",
-      8090,
-      listener.Options { ..talk.options, max_connections: places },
-      _ => {},
-      connection => talk.handle_connection(edit connection),
-      talk.send_goodbye,
-    )
-  }
-
-  0
-}
-
 type Visitor = ann | bob | cy | di | eve | flo
 type Visit = arrive(Visitor) | type_part(Visitor) | type_line(Visitor) | hang_up(Visitor) | doze
 type Visits = List<Visit> where it.size <= 20
@@ -790,7 +498,7 @@ type Visits = List<Visit> where it.size <= 20
 test "nobody who was welcomed makes way for a newcomer, who gets in just if there's a free place" (
   visits: Visits,
 ) with scenarios {
-  scenarios.run(small_server, () => {
+  with_small_server(() => {
     // How many times each connected client has dozed since its last input. Three make over an hour.
     var dozes = Map<Text, Int>()
     for visit in Visitor.all.map(who => Visit.arrive(who)) + visits {
