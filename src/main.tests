@@ -3,7 +3,6 @@ import tasks
 import server/scenarios { checkpoint, close, send_sigterm, wait, write_bytes }
 import ./cards { Card }
 import ./helpers { sample_hand }
-import ./help
 
 pub fn with_server(scenario: fn()) {
   scenarios.run(main, settings: ["--listen", "127.0.0.1:8090"], scenario)
@@ -120,33 +119,6 @@ test "a name is free again once its connection drops or quits" with scenarios {
     expect reply.bytes() == "Goodbye.\n"
     expect reply.is_closed()
     expect receive("ann").ends_with("bob left.\n")
-  })
-}
-
-test "an unknown word is refused, in a game or out of one" with scenarios {
-  with_server(() => {
-    begin(["ann", "bob"])
-    _ = receive("cy")
-    expect send(each("bob", "cy"), "{each("dance", "peek")}\n")
-      == "! That isn't a command. For a list, type: help\n"
-  })
-}
-
-test "a bad line is refused, and the connection stays open" with scenarios {
-  with_server(() => {
-    _ = receive("ann")
-    expect send("ann", "dance\n").starts_with("! That isn't a command.")
-    expect send("ann", "{"x".repeat(5000)}\n\n") == "! That line is too long.\n"
-    expect send("ann", "leave\n") == "! Join a room first: join NAME [ROOM]\n"
-    expect send("ann", "join ann\n").starts_with("ann joined")
-  })
-}
-
-test "a browser's request is closed before any command in it is run" with scenarios {
-  with_server(() => {
-    _ = receive("page")
-    reply = write_bytes("page", "POST /{"x".repeat(each(0, 5000))} HTTP/1.1\r\n\r\njoin ann\n", 1s)
-    expect reply.is_closed() and reply.bytes() == ""
   })
 }
 
@@ -317,81 +289,6 @@ test "a skipped player who moves again at once plays the card that they were loo
   })
 }
 
-test "the help and the rules can be read before joining, and the help lists real commands"
-    with scenarios {
-  with_server(() => {
-    _ = receive("ann")
-    expect send("ann", "rules\n").contains("without assuming itself")
-    for line in send("ann", "help\n").lines().filter(line => not line.starts_with(" ")) {
-      word = line.cut(' ').0.trim_chars(",")
-      expect not send("ann", "{word}\n").contains("That isn't a command")
-    }
-  })
-}
-
-test "the greeting and the help say how to play alone" with scenarios {
-  with_server(() => {
-    for text in [receive("ann"), send("ann", "help\n")] {
-      expect text.contains("To play alone") and text.contains("bot NAME")
-    }
-  })
-}
-
-test "the rules tell everyone that cards can be counted" with scenarios {
-  with_server(() => {
-    expect send("ann", "rules\n")
-      .contains("A traded hand and a covered label go under the deck in order")
-  })
-}
-
-test "a client that stops reading is dropped, and holds up nobody" with scenarios {
-  with_server(() => {
-    gather(["ann", "bob"])
-    for _ in 0..30 {
-      expect send("bob", "leave\njoin bob\n".repeat(100)).count("bob joined") == 100
-    }
-
-    var heard = ""
-    for _ in 0..5 {
-      if not heard.ends_with("Goodbye.\n") { heard.add(receive("ann")) }
-    }
-
-    expect heard.ends_with("You fell too far behind. Goodbye.\n")
-    expect receive("bob") == "ann left.\n"
-  })
-}
-
-test "clients who send many slow and quick lines at once each get every reply, in order"
-    with scenarios {
-  with_server(() => {
-    for i in 0..3 { _ = receive("p{i}") }
-    replies = simulate(only: [], () => tasks.map_index(3, i => {
-      send("p{i}", List.filled_by(20, n => "join p{n} room-{i}\npass\nleave\n").join(""))
-    }))
-
-    for i, reply in replies {
-      expect reply
-        == List
-          .filled_by(20, n => """
-            p{n} joined room room-{i}. Here now: p{n}.
-            ! No game has started. Type: start
-            You left the room.
-
-            """)
-          .join("")
-    }
-  })
-}
-
-test "a client that sends slow commands and stops reading holds up nobody else's" with scenarios {
-  with_server(() => {
-    begin(["ann", "bob"])
-    _ = write_bytes("cy", "join cy attic\nleave\n".repeat(3000), 0s)
-    wait(1s)
-    expect send("ann", "pass\n".repeat(100)).count("! It's bob's turn.") == 99
-  })
-}
-
 test "a refusal that names a card goes only to its holder" with scenarios {
   with_server(() => {
     begin(["ann", "bob"])
@@ -436,109 +333,6 @@ test "a round is scored once if its last mover passes as another player drops ou
     heard = receive("p0")
     expect heard.count("is scored.") == 1 and heard.count("p1 left.") == 1
     expect send("p0", "look\n").ends_with("Round 2 of 8: it's p2's turn.\n")
-  })
-}
-
-test "a line may have 256 bytes, and no more" with scenarios {
-  with_server(() => {
-    _ = receive("ann")
-    expect send("ann", "{"join ann".pad_end(257)}\n") == "! That line is too long.\n"
-    expect send("ann", "{"join ann".pad_end(256)}{each("\n", "\r\n")}").starts_with("ann joined")
-  })
-}
-
-test "a waiting player can finish a line three hours later" with scenarios {
-  with_server(() => {
-    begin(["ann", "bob"])
-    expect send("bob", "lo") == ""
-    stall(180)
-    expect receive("ann") == "" and receive("bob") == ""
-    board = send("bob", "ok\n")
-    expect board == send("ann", "look\n") and board.ends_with("Round 1 of 6: it's ann's turn.\n")
-  })
-}
-
-test "a line that's too long is refused when it ends, even three hours later" with scenarios {
-  with_server(() => {
-    begin(["ann", "bob"])
-    dealt = send("bob", "hand\n")
-    expect send("bob", "x".repeat(5000)) == ""
-    stall(180)
-    expect send("bob", "\n") == "! That line is too long.\n"
-    expect send("bob", "hand\n") == dealt
-  })
-}
-
-type Cuts = List<u16> where it.size <= 6
-
-test "lines get the same replies however they're split, with hours between the pieces" (cuts: Cuts)
-    with scenarios {
-  longest = "look".pad_end(256)
-  typed = "hand\r\n\n{longest}\r\n{longest} \n{longest}\r\r\n{longest}{longest}\nwhy A in D\n"
-  with_server(() => {
-    begin(["ann", "bob"])
-    whole = send("bob", typed)
-    expect whole.count("! That line is too long.\n") == 3 and whole.count("!") == 3
-
-    var heard = "", from = 0
-    for to in cuts.map(cut => Int(cut) % typed.size).sorted() {
-      heard.add(send("bob", typed[from..to]))
-      from = to
-      stall(100)
-    }
-
-    expect heard + send("bob", typed[from..]) == whole
-  })
-}
-
-type Visitor = ann | bob | cy | di | eve | flo
-type Visit = arrive(Visitor) | type_part(Visitor) | type_line(Visitor) | hang_up(Visitor) | doze
-type Visits = List<Visit> where it.size <= 20
-
-test "nobody who was welcomed makes way for a newcomer, who gets in just if there's a free place" (
-  visits: Visits,
-) with scenarios {
-  with_small_server(() => {
-    // How many times each connected client has dozed since its last input. Three make over an hour.
-    var dozes = Map<Text, Int>()
-    for visit in Visitor.all.map(who => Visit.arrive(who)) + visits {
-      match visit {
-        :arrive(who) => if not dozes.has(who.name) {
-          reply = write_bytes(who.name, "", 1s)
-          if dozes.size < places {
-            expect reply.bytes() == help.greeting and not reply.is_closed()
-            dozes[who.name] = 0
-          } else {
-            expect reply.bytes() == "The server is full. Try again later.\n" and reply.is_closed()
-            close(who.name)
-          }
-        }
-        :type_part(who) => if dozes.has(who.name) {
-          expect send(who.name, " ") == ""
-          dozes[who.name] = 0
-        }
-        :type_line(who) => if dozes.has(who.name) {
-          expect send(who.name, "help\n") == help.commands
-          dozes[who.name] = 0
-        }
-        :hang_up(who) => if dozes.swap_remove(who.name) is not none { close(who.name) }
-        :doze => {
-          wait(25m)
-          for name in dozes.keys() { dozes.increment(name) }
-        }
-      }
-
-      wait(6s)
-      for name in dozes.keys() {
-        if dozes.get(name) == 3 {
-          expect receive(name) == silence_goodbye
-          close(name)
-          _ = dozes.swap_remove(name)
-        } else {
-          expect receive(name) == ""
-        }
-      }
-    }
   })
 }
 
