@@ -34,6 +34,21 @@ test "bots are seated and dismissed between games, and share names and seats wit
   })
 }
 
+test "a game is the first reason to refuse a seat, and a full room comes before a taken name"
+    with scenarios {
+  with_server(() => {
+    gather(["ann"])
+    _ = send("ann", "bot rob\nbot sam\nbot tim\n")
+    _ = receive("new")
+    expect send("ann", "bot rob\n") == "! Room main is full.\n"
+    expect send("new", "join rob\n") == "! Room main is full. Name another: join rob ROOM\n"
+
+    _ = send("ann", "start\n")
+    expect send("ann", "bot rob\n") == "! Wait until the game is over.\n"
+    expect send("new", "join rob\n") == "! Room main is in a game. Name another: join rob ROOM\n"
+  })
+}
+
 test "any person may dismiss a bot, which stays when the one who seated it goes" with scenarios {
   with_server(() => {
     gather(["ann", "bob"])

@@ -1,7 +1,7 @@
 // A game between people, from the deal to the end.
 import tasks
 import server/scenarios { close }
-import ../main { begin, cards_in, first_card, gather, receive, send, with_server }
+import ../main { begin, cards_in, deal_next, first_card, gather, receive, send, with_server }
 
 test "a game needs two players, and each sees only their own hand" with scenarios {
   with_server(() => {
@@ -56,6 +56,20 @@ test "a label is played only in turn and on your own bag, and trying it changes 
     expect to_ann.starts_with(news) and to_bob.starts_with(news)
     expect cards_in(to_ann) == []
     expect cards_in(to_bob) == cards_in(send("bob", "hand\n"))
+  })
+}
+
+test "a blank has to be filled, with a rival's bag that's in the game" with scenarios {
+  with_server(() => {
+    deal_next([:inside])
+    begin(["ann", "bob"])
+    for bag in ["B", "G"] {
+      expect send("ann", "play 1 A {bag}\n")
+        == "! A blank needs a rival's bag, and {bag} isn't one.\n"
+    }
+
+    expect send("ann", "play 1 A\n")
+      == "! \"everything in _\" has 1 blank. After your own bag, name a rival's for each.\n"
   })
 }
 
@@ -121,6 +135,20 @@ test "a game is played to its end, and then another can start" with scenarios {
     expect send("cy", "hand\n") == "! You haven't been dealt in. Type: start\n"
     expect send("cy", "start\n").contains("Your cards, for your bags D, E, F:")
     expect receive("ann").ends_with("Round 1 of 6: it's bob's turn.\n")
+  })
+}
+
+test "three players who only pass share the win" with scenarios {
+  names = ["ann", "bob", "cy"]
+  with_server(() => {
+    begin(names)
+    var heard = ""
+    for round in 0..6 {
+      for place in 0..3 { heard = send(names[(round + place) % 3], "pass\n") }
+    }
+
+    expect heard.lines().last()
+      == "The game is over: ann and bob and cy share the win! Type start to play again."
   })
 }
 

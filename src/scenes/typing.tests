@@ -21,6 +21,37 @@ test "a bad line is refused, and the connection stays open" with scenarios {
   })
 }
 
+test "a mistyped command is told what's wrong with it, even before joining" with scenarios {
+  move_form = "CARD YOUR-BAG [A RIVAL'S BAG FOR EACH _]"
+  with_server(() => {
+    _ = receive("ann")
+    for (line, reason) in [
+      ("play", "Type it like this: play {move_form}"),
+      ("try 1", "Type it like this: try {move_form}"),
+      ("play 6 A", "Choose a card by its number in your hand, from 1 to 5."),
+      ("play 1 M", "Name a bag by its letter, such as A."),
+      ("why A in red-key", "Name a bag by its letter, such as A."),
+      ("why gold-key in A", "Name a trinket, such as red-key, or a bag, such as A."),
+      ("why A", "Type it like this: why THING in BAG"),
+      ("join ann attic now", "Type it like this: join NAME [ROOM]"),
+    ] {
+      expect send("ann", "{line}\n") == "! {reason}\n"
+    }
+  })
+}
+
+test "a name is short and plain, but capitals and tabs make no difference" with scenarios {
+  bad_name = "! A name is up to 16 letters, digits or hyphens.\n"
+  with_server(() => {
+    for name in ["ann", "bob"] { _ = receive(name) }
+    expect write_bytes("ann", concat(["join ", [0xFF, 0xFE], "\n"]), 1s).bytes() == bad_name
+    expect send("ann", "dismiss rob:\n") == bad_name
+    expect send("ann", "join ann {"r".repeat(17)}\n") == bad_name
+    expect send("ann", "join\tANN\tAttic\n") == "ann joined room attic. Here now: ann.\n"
+    expect send("bob", "join bob ATTIC\n") == "bob joined room attic. Here now: ann, bob.\n"
+  })
+}
+
 test "a browser's request is closed before any command in it is run" with scenarios {
   with_server(() => {
     _ = receive("page")
