@@ -1,27 +1,13 @@
 // Fills the built server with clients that each hold as much of its memory as they can. It has to
 // turn newcomers away before it runs out, and cut nobody off. Nor may it put out someone who is
 // still reading the greeting.
-import error
 import exec
 import net
-import settings
 import sockets
 import tasks
+import ./harness { ask, greeted, is_welcomed, with_server }
 
 const most_clients = 500  // More than fit in the server's memory.
-
-// Replies have no end mark, so each request is followed by a line whose refusal serves as one.
-const end_mark = "! That isn't a command. For a list, type: help\n"
-
-fn ask(client: net.Conn, lines: Str) -> Text {
-  client.add("{lines}\nover\n".bytes)
-  var reply = ""
-  while not reply.ends_with(end_mark) {
-    reply.add((client.next() else panic("the server hung up")).utf8_lossy())
-  }
-
-  reply
-}
 
 // Returns a client that asks for far more than it will read, or none if the server is full.
 fn stalled_client(port: net.Port, join: Str) -> net.Conn? {
@@ -31,7 +17,7 @@ fn stalled_client(port: net.Port, join: Str) -> net.Conn? {
   _ = Sockets.set_option(client, :receive_buffer, :number(2048))
   _ = Sockets.set_option(client, :segment_size, :number(536))
   if Sockets.connect(client, "127.0.0.1", port) is not :connected { panic("it didn't connect") }
-  if (try client.next()).starts_with("The server is full.") { return none }
+  if not is_welcomed(client) { return none }
 
   _ = ask(client, join)
   client.add("rules\n".repeat(12_000).bytes)
@@ -66,20 +52,14 @@ fn play_beside_stalled_clients(port: net.Port) {
   }
 }
 
-// Returns a client that has been welcomed, or none if it was told just that the server is full.
+// Returns a client that has been welcomed, or none if the server is full.
 fn arrive(port: net.Port) -> net.Conn? {
   client = net.connect("127.0.0.1", port)
-  first = (client.next() else panic("the server hung up")).utf8_lossy()
-  if first.starts_with("Welcome") { return client }
-  if first != "The server is full. Try again later.\n" or client.next() is not none {
-    panic("a newcomer was told {first}")
-  }
-
-  none
+  if is_welcomed(client) { client } else { none }
 }
 
 fn linger_over_greeting(port: net.Port) {
-  dee = arrive(port) else panic("an empty server was full")
+  dee = greeted(port)
   var others = List<net.Conn>()
   while arrive(port) is some(other) {
     if others.size == most_clients { panic("the server never said that it was full") }
@@ -89,31 +69,13 @@ fn linger_over_greeting(port: net.Port) {
 
   _ = tasks.sleep(10s)
   if arrive(port) is not none { panic("eve was let into a full server") }
-  if ask(dee, "join dee") != "dee joined room main. Here now: dee.\n{end_mark}" {
-    panic("dee couldn't join")
-  }
+  if ask(dee, "join dee") != "dee joined room main. Here now: dee.\n" { panic("dee couldn't join") }
 
   for other in others { _ = ask(other, "help") }
 }
 
-fn with_server(work: fn(net.Port) fails error.Error) {
-  program = Env.get("PROGRAM") else panic("PROGRAM isn't set")
-  port = settings.port("PORT") else panic("PORT isn't set")
-  command = exec.any_program(program, ["--listen", "127.0.0.1:{port}"])
-  memory = exec.EnvVar { name: "STET_MEMORY", value: "32M" }
-  :started(server) = exec.start(command, exec.Start {
-    output: :pipe,
-    error: :inherit,
-    settings: [memory],
-  }) else panic("the server didn't start")
-
-  if Exec.stream(server, :output)?.next() is none { panic("the server didn't start") }
-
-  work(port)
-  _ = exec.stop(server, :kill, 10s)
-}
-
 fn main() {
-  with_server(play_beside_stalled_clients)
-  with_server(linger_over_greeting)
+  little_memory = exec.EnvVar { name: "STET_MEMORY", value: "32M" }
+  with_server([little_memory], play_beside_stalled_clients)
+  with_server([little_memory], linger_over_greeting)
 }

@@ -1,12 +1,10 @@
-// Plays fifty four-player games at once against the built server, whose path is in PROGRAM, and
+// Plays fifty four-player games at once against the built server, and
 // then asks for each one's history, and the reasoning behind its every verdict. Then twenty people
 // each play three bots. Last, it times newcomers while other clients keep the server busy.
 import error
-import exec
 import net
-import settings
 import tasks
-import unix
+import ./harness { ask, greeted, receive, with_server }
 
 const room_count = 50
 const bot_room_count = 20
@@ -14,21 +12,6 @@ const letters = "ABCDEFGHIJKL"
 
 const trinkets: List<Text> =
   ["red", "green", "blue"].flat_map(color => ["{color}-key", "{color}-coin", "{color}-bell"])
-
-// Replies have no end mark, so each request is followed by a line whose refusal serves as one.
-const end_mark = "! That isn't a command. For a list, type: help\n"
-
-fn ask(client: net.Conn, lines: Str) -> Text {
-  client.add("{lines}\nover\n".bytes)
-  var reply = ""
-  while not reply.ends_with(end_mark) {
-    reply.add((client.next() else panic("the server hung up")).utf8_lossy())
-  }
-
-  text = reply.trim_suffix(end_mark)
-  if text.lines().any(line => line.starts_with("!")) { panic("{lines} was refused: {text}") }
-  text
-}
 
 fn play_game(port: net.Port, room: Int) {
   clients = List.filled_by(4, _ => net.connect("127.0.0.1", port))
@@ -118,7 +101,7 @@ fn beside(
 }
 
 fn keep_reading(client: net.Conn) {
-  loop { _ = client.next() else panic("the server hung up") }
+  loop { _ = receive(client) }
 }
 
 // What a busy client does without a pause: it sends these lines all at once, or else one by one.
@@ -149,13 +132,6 @@ fn arrive_together(port: net.Port) {
       panic("dee didn't join")
     }
   })
-}
-
-fn greeted(port: net.Port) -> net.Conn {
-  client = net.connect("127.0.0.1", port)
-  greeting = client.next() else panic("the server hung up")
-  if not greeting.starts_with("Welcome") { panic("it wasn't greeted") }
-  client
 }
 
 fn pass_beside_hints(port: net.Port) {
@@ -203,23 +179,6 @@ fn visit_beside(port: net.Port, load: Load) {
       }
     },
   )
-}
-
-fn with_server(work: fn(net.Port) fails error.Error) {
-  program = Env.get("PROGRAM") else panic("PROGRAM isn't set")
-  port = settings.port("PORT") else panic("PORT isn't set")
-  command = exec.any_program(program, ["--listen", "127.0.0.1:{port}"])
-  :started(server) = exec.start(command, exec.Start { output: :pipe, error: :inherit })
-    else panic("the server didn't start")
-  if Exec.stream(server, :output)?.next() is none { panic("the server didn't start") }
-
-  work(port)
-
-  // On Windows, :term is a kill.
-  stopped = exec.stop(server, :term, 10s)
-  if stopped is not :exited(0) and Process.system() is not :windows {
-    panic("the server didn't stop cleanly")
-  }
 }
 
 fn main() {
