@@ -59,3 +59,16 @@ pub fn ask(client: net.Conn, lines: Str) -> Text {
   if text.lines().any(line => line.starts_with("!")) { panic("{lines} was refused: {text}") }
   text
 }
+
+// Panics if the wait takes over two seconds.
+pub fn in_time<R: Owned, E>(what: Str, wait: fn() -> R fails E) -> R {
+  began = Clock.monotonic()
+  answer = wait()
+  took = Clock.monotonic() - began
+  if took > 2s { panic("{what} took {took}") }
+  answer
+}
+
+pub fn ask_in_time(client: net.Conn, lines: Str) -> Text {
+  in_time(lines, () => ask(client, lines))
+}
