@@ -8,11 +8,15 @@ import unix
 // Replies have no end mark, so each request is followed by a line whose refusal serves as one.
 const end_mark = "! That isn't a command. For a list, type: help\n"
 
-// Runs `work` on a fresh copy of the built server, whose path is in PROGRAM.
+// The command that runs the built server.
+pub fn server_command(arguments: [Text]) -> Command {
+  exec.any_program(Env.get("PROGRAM") else panic("PROGRAM isn't set"), arguments)
+}
+
+// Runs `work` on a fresh copy of the server.
 pub fn with_server(environment: List<exec.EnvVar> = [], work: fn(net.Port) fails error.Error) {
-  program = Env.get("PROGRAM") else panic("PROGRAM isn't set")
   port = settings.port("PORT") else panic("PORT isn't set")
-  command = exec.any_program(program, ["--listen", "127.0.0.1:{port}"])
+  command = server_command(["--listen", "127.0.0.1:{port}"])
   options = exec.Start { output: :pipe, error: :inherit, settings: environment }
   :started(server) = exec.start(command, options) else panic("the server didn't start")
   if Exec.stream(server, :output)?.next() is none { panic("the server didn't start") }
