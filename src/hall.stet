@@ -3,12 +3,12 @@
 import shared_state { SharedState, Table, Tx, Visitor }
 import tasks
 import ./bot { Level }
-import ./cards
 import ./command { Command, Name, Refused }
 import ./game { Foul, Game, Move }
 import ./help
 import ./position { min_players }
 import ./reasoning
+import ./shuffle { shuffled_deck }
 import ./things { Seat, max_players }
 import ./view
 
@@ -267,13 +267,6 @@ fn Hall.start(edit self, edit tx: Tx, room_name: Name) {
   }
 
   @begin_turn(edit tx, room_name, game)
-}
-
-// The order is a secret, so it mustn't come from a seeded generator.
-fn shuffled_deck() -> List<cards.Card> {
-  var deck = cards.full_deck()
-  for at in 1..deck.size { deck.swap(at, Random.below(at + 1)) }
-  deck
 }
 
 fn preview(game: Game, seat: Seat, move: Move) -> Text {
