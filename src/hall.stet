@@ -1,5 +1,7 @@
 // The state that all connections share: who is in which room, and what each has yet to be sent.
 // A change runs on a draft, so one that's refused, or that panics, leaves the state as it was.
+part hall/room, hall/seating, hall/outbox, hall/silence
+
 import shared_state { SharedState, Table, Tx, Visitor }
 import tasks
 import ./bot { Level }
@@ -13,35 +15,10 @@ import ./things { Seat, max_players }
 import ./view
 
 const thinking_minutes = 3  // After this long, the others may skip a player's turn.
-pub const max_silence = 1h
-
-// A client that falls further behind than this is disconnected.
-pub const max_outbox_size = 64 << 10
-const output_added = tasks.Notify.new()
 
 pub shared port Shared = SharedState<Hall>
 
-// What a client has yet to be sent. If `is_last` is set, its connection ends after that.
-pub data Outbox { text: Text = "", is_last: Bool = false }
-
 data Client { outbox: Outbox = Outbox {}, room: Name? = none }
-
-type Kind = person(client: Int) | bot(Level)
-
-// Someone who joined after a game ended has no seat until the next one.
-data Member { kind: Kind, name: Name, seat: Seat? = none }
-
-fn Member.client(self) -> Int? {
-  if @kind is :person(client) { client } else { none }
-}
-
-// A finished game stays until the next one starts, so that players can still ask about it. Its
-// `turn_began` is when it ended.
-data Room { members: List<Member> = [], game: Game? = none, turn_began: MonotonicTime }
-
-fn Room.is_playing(self) -> Bool { @game is some(game) and not game.position.is_over() }
-
-fn Room.clients(self) -> List<Int> { @members.filter_map(member => member.client()) }
 
 // A room exists only while it has a person, so the listener's limit on clients bounds both tables.
 pub type Hall {
@@ -140,11 +117,6 @@ fn Hall.obey(edit self, edit tx: Tx, client: Int, command: Command) {
   }
 }
 
-// This goes through the outbox too, or it could overtake the news that explains it.
-pub fn Hall.refuse(edit self, edit tx: Tx, client: Int, refused: Refused) {
-  @tell(edit tx, client, "! {refused.reason}\n")
-}
-
 fn Hall.room_of(self, client: Int) -> Name {
   @clients.at(client).room else fail Refused { reason: "Join a room first: join NAME [ROOM]" }
 }
@@ -166,81 +138,6 @@ fn Hall.find_seat(self, client: Int) -> Seat? {
 // Whether `seat_of` has given this seat for this client, earlier in the same call.
 spec fn is_seat_of(client: Int, seat: Seat) -> Bool {
   any Hall.seat_of(_, asked) returned found { asked == client and found == seat }
-}
-
-fn Hall.join(edit self, edit tx: Tx, client: Int, name: Name, room_name: Name) {
-  if @clients.at(client).room is some(current) {
-    fail Refused { reason: "You're already in room {current}." }
-  }
-
-  edit room = @rooms.get_or_insert(room_name, Room { turn_began: Clock.monotonic() })
-  if room.is_playing() {
-    fail Refused { reason: "Room {room_name} is in a game. Name another: join {name} ROOM" }
-  }
-
-  if room.members.size >= max_players {
-    fail Refused { reason: "Room {room_name} is full. Name another: join {name} ROOM" }
-  }
-
-  @clients.at_to_edit(client).room = room_name
-  @admit(edit tx, room_name, Member { kind: :person(client), name })
-}
-
-fn Hall.seat_bot(edit self, edit tx: Tx, room_name: Name, name: Name, level: Level) {
-  room = @rooms.at(room_name)
-  room.check_between_games()
-  if room.members.size >= max_players { fail Refused { reason: "Room {room_name} is full." } }
-  @admit(edit tx, room_name, Member { kind: :bot(level), name })
-}
-
-fn Hall.admit(edit self, edit tx: Tx, room_name: Name, newcomer: Member) {
-  edit room = @rooms.at_to_edit(room_name)
-  if room.members.any(member => member.name == newcomer.name) {
-    fail Refused { reason: "Somebody in room {room_name} already has that name." }
-  }
-
-  room.members.push(newcomer)
-  names = room.members.map(member => member.name).join(", ")
-  note = if newcomer.kind is :bot(level) { " ({level.name} bot)" } else { "" }
-  @tell_room(
-    edit tx,
-    room_name,
-    "{newcomer.name}{note} joined room {room_name}. Here now: {names}.\n",
-  )
-}
-
-fn Hall.dismiss(edit self, edit tx: Tx, room_name: Name, name: Name) {
-  edit room = @rooms.at_to_edit(room_name)
-  room.check_between_games()
-  at = room.members.find_where(member => member.name == name and member.kind is :bot(_))
-    else fail Refused { reason: "No bot here has that name." }
-  room.members.remove(at)
-  @tell_room(edit tx, room_name, "{name} left.\n")
-}
-
-fn Room.check_between_games(self) {
-  if @is_playing() { fail Refused { reason: "Wait until the game is over." } }
-}
-
-fn Hall.leave(edit self, edit tx: Tx, client: Int, room_name: Name) {
-  @clients.at_to_edit(client).room = none
-  edit room = @rooms.at_to_edit(room_name)
-  at = room.members.find_where(member => member.client() == client)
-    else panic("a client is a member of its room")
-  leaver = room.members.remove(at)
-  if room.clients().is_empty() { return @rooms.remove(room_name) }
-  @tell_room(edit tx, room_name, "{leaver.name} left.\n")
-
-  if @rooms.at(room_name).game is some(before) and not before.position.is_over() {
-    var game = copy before
-    game.leave(leaver.seat else panic("nobody joins during a game"))
-    if game.position.mover() == before.position.mover()
-        and game.position.rounds_scored == before.position.rounds_scored {
-      @rooms.at_to_edit(room_name).game = game
-    } else {
-      @end_turn(edit tx, room_name, game, "")
-    }
-  }
 }
 
 fn Hall.start(edit self, edit tx: Tx, room_name: Name) {
@@ -394,37 +291,4 @@ fn Hall.show_history(edit self, edit tx: Tx, client: Int) {
 
   game = @game_of(client)
   @tell(edit tx, client, view.history(game.position, game.history(@find_seat(client))))
-}
-
-// Returns how much longer a client may stay, however long ago its last input was. Whatever makes
-// that shorter also adds to the client's outbox.
-pub fn Hall.grace_left(self, client: Int, now: MonotonicTime) -> Duration {
-  room = @rooms.at(@clients.at(client).room else return 0s)
-  has_turn = room.members.any(member => {
-    member.client() == client and member.seat == room.game?.position.mover()
-  })
-
-  // Someone who joined after `turn_began` has typed since then, and so gains nothing by it.
-  if room.is_playing() and not has_turn { forever } else { room.turn_began + max_silence - now }
-}
-
-// This is woken whenever the client's outbox grows.
-pub fn output_for(client: Int) -> tasks.Notify { output_added.derive(client) }
-
-pub fn Hall.has_output(self, client: Int) -> Bool { @clients.at(client).outbox.text != "" }
-
-pub fn Hall.take_outbox(edit self, client: Int) -> Outbox {
-  replace(edit @clients.at_to_edit(client).outbox, Outbox {})
-}
-
-fn Hall.tell(edit self, edit tx: Tx, client: Int, text: Str) {
-  edit outbox = @clients.at_to_edit(client).outbox
-  if outbox.is_last { return }
-  outbox.is_last = outbox.text.size + text.size > max_outbox_size
-  outbox.text.add(if outbox.is_last { "You fell too far behind. Goodbye.\n" } else { text })
-  tx.wake_all(output_for(client))
-}
-
-fn Hall.tell_room(edit self, edit tx: Tx, room_name: Str, text: Str) {
-  for client in @rooms.at(room_name).clients() { @tell(edit tx, client, text) }
 }
