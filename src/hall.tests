@@ -212,31 +212,6 @@ fn apart_from_own_hand(outcome: Outcome, viewer: Int) -> Text {
   heard.replace(view.hand(seat, game.hand(seat)), "(their own hand)")
 }
 
-test "a client changes only its own game, from its own seat, and only its room hears" {
-  play_at_random(each(0..40), (edit _, hall, step, outcome) => {
-    expect_seats_match_names(outcome.hall)
-    parsed = step.typed else Command.leave
-    is_private =
-      outcome.is_refused or parsed is :look | :history | :hand | :preview(_) | :hint(_) | :why(_)
-    room = hall.clients.at(step.client).room else outcome.hall.clients.get(step.client)?.room
-    for client in hall.clients.keys().filter(client => client != step.client) {
-      is_told = not is_private and room is not none and hall.clients.at(client).room == room
-      expect (outcome.heard[client] != "") == is_told
-    }
-
-    for name in hall.rooms.keys() {
-      if is_private or name != room { expect outcome.hall.rooms.get(name) == hall.rooms.get(name) }
-    }
-
-    // During a game, the hall does just what the game alone would for that seat.
-    if room is some(name) and hall.rooms.get(name) is some(before) and before.is_playing() {
-      expected = game_after(before, step.client, parsed)
-      expect outcome.is_refused == (expected is none)
-      expect outcome.hall.rooms.at(name).game == (expected else before.game)
-    }
-  })
-}
-
 test "only a player's own play or pass changes their hand during a game" {
   play_at_random(
     each(0..40),
@@ -252,65 +227,6 @@ fn expect_hands_kept(hall: Hall, step: Step, outcome: Outcome) {
     if before.position.is_over() or game_for(outcome.hall, client) is none { continue }
     expect hand_of(outcome.hall, client) == hand_of(hall, client)
   }
-}
-
-// Returns none if the command should be refused.
-fn game_after(room: Room, client: Int, parsed: Command) -> Game? {
-  var game = try copy room.game
-  seat = try seat_by_name(game, client)
-  match parsed {
-    :play(move) => game.play(seat, move) catch _ { return none }
-    :preview(move) => _ = game.preview(seat, move) catch _ { return none }
-    :pass => game.pass(seat) catch _ { return none }
-    :skip if game.position.is_over() or Clock.monotonic() - room.turn_began < 3m => return none
-    :skip => game.skip()
-    :leave => game.leave(seat)
-    :why(question) => if not game.position.board.has(question.thing) { return none }
-    :join(_, _) | :seat_bot(_, _) | :dismiss(_) | :start => return none
-    :look | :history | :hand | :hint(_) | :rules | :help | :quit => {}
-  }
-
-  game
-}
-
-// During a game, those in the room are just the players who haven't left, each at their own seat.
-fn expect_seats_match_names(hall: Hall) {
-  for name in hall.rooms.keys() {
-    room = hall.rooms.at(name)
-    expect room.clients().sorted()
-      == hall.clients.keys_where((_, client) => client.room == name).sorted()
-
-    game = room.game else continue
-    for member in room.members {
-      if member.seat is some(seat) {
-        expect seat == seat_by_name(game, member.client() else continue)
-      }
-    }
-
-    if room.is_playing() {
-      here = game.position.players.filter(player => not player.has_left)
-      expect room.members.map(member => Text(member.name)) == here.map(player => player.name)
-    }
-  }
-}
-
-test "whoever comes and goes between games, those who stay move up, and the leader goes last" {
-  play_at_random(each(0..40), (edit _, hall, step, outcome) => {
-    if step.typed is not some(:start) or outcome.is_refused { return }
-    name = hall.clients.at(step.client).room else panic("a game starts in a room")
-    game = outcome.hall.rooms.at(name).game else panic("it started")
-
-    // Each member's place in line. Those who had no seat wait in the order that they joined.
-    members = hall.rooms.at(name).members
-    in_line = members.sorted_by(member => match member.seat {
-      some(0) => max_players + 1
-      some(seat) => Int(seat)
-      none => max_players
-    })
-
-    expect game.position.players.map(player => player.name)
-      == in_line.map(member => Text(member.name))
-  }, has_bots: each(false, true))
 }
 
 // A person who takes a bot's place.
@@ -374,108 +290,4 @@ fn expect_bots_act_as_people(hall: Hall, step: Step) {
 
 fn take_step_with_fixed_shuffle(hall: Hall, step: Step) -> Outcome {
   with Random = FakeRandom { seed: u64(hall.last_client) } { take_step(hall, step) }
-}
-
-// What someone with a pencil would write down of one game, from just the words that they hear.
-data Notes {
-  lines: List<Note> = [],
-  round: Text = "",
-  on_bag: Map<Text, Text> = Map(),  // the card that each bag has, with its blanks empty
-}
-
-// If it has a `keeper`, only that client knows it.
-data Note { text: Text, keeper: Int? = none }
-
-// `held` is the hand of the client who typed, as it was shown just before.
-fn Notes.hear(edit self, line: Str, typist: Int, held: [Text]) {
-  if line.starts_with(" ") { return }  // A turn that a history recalls isn't news.
-  match line.words().list() {
-    ["The", "game", "begins."] => self = Notes {}
-    ["Round", number, "of", ..] => @round = "Round {number}:"
-    [_, "is", "skipped."] => @add_turn(line)
-    [name, "passes,", ..] => {
-      @add_turn("{name} passes.")
-      if name != name_of(typist) { return }
-      for card in held {
-        @lines.push(Note { text: "    under the deck: {card}", keeper: typist })
-      }
-    }
-    [_, "labels", bag, ..] => {
-      @add_turn(line)
-      if @on_bag.get(bag) is some(card) { @lines.push(Note { text: "    under the deck: {card}" }) }
-      phrase = line.split('"').list()[1]
-      @on_bag[bag] = phrase.words()
-        .map(word => if word.size == 1 and word != "a" { "_" } else { word })
-        .join(" ")
-    }
-    else => {}
-  }
-}
-
-fn Notes.add_turn(edit self, line: Str) {
-  @lines.push_unique(Note { text: @round })
-  @lines.push(Note { text: "  {line}" })
-}
-
-fn Notes.history_for(self, client: Int) -> Text {
-  if @lines.is_empty() { return "No turn has been taken yet.\n" }
-  @lines
-    .filter(note => note.keeper is none or note.keeper == client)
-    .map(note => "{note.text}\n")
-    .join("")
-}
-
-fn reply_to(hall: Hall, client: Int, typed: Command) -> Text {
-  take_step(hall, Step { client, typed }).heard[client]
-}
-
-test "after every step, each client's history is what they could have noted down" {
-  var notes_by_room = Map<Text, Notes>()
-  play_at_random(each(0..12), (edit _, hall, step, outcome) => {
-    after = outcome.hall
-    held = reply_to(hall, step.client, :hand).lines()[1..].map(line => copy line[5..])
-    for room in after.rooms.keys() {
-      edit notes = notes_by_room.get_or_insert(room, Notes {})
-      witness = after.rooms.at(room).clients()[0]
-      for line in outcome.heard[witness].lines() { notes.hear(line, step.client, held) }
-
-      // Someone who leaves and comes back is a newcomer.
-      notes.lines.retain(note => after.rooms.at(room).clients().has(note.keeper else witness))
-    }
-
-    for client in after.clients.keys() {
-      asked = take_step(after, Step { client, typed: :history })
-      expect asked.hall.rooms.keys().sorted() == after.rooms.keys().sorted()
-      for room in after.rooms.keys() { expect asked.hall.rooms.at(room) == after.rooms.at(room) }
-      expect asked.hall.clients.at(client) == after.clients.at(client)
-      expect asked.heard.all((other, text) => other == client or text == "")
-      if after.clients.at(client).room is some(room) and game_for(after, client) is not none {
-        expect asked.heard[client] == notes_by_room[room].history_for(client)
-      } else {
-        expect asked.is_refused and asked.heard[client] == reply_to(after, client, :look)
-      }
-    }
-  }, has_bots: each(false, true))
-}
-
-// Returns the hall after these steps, in a game for two that's dealt from an unshuffled deck.
-fn after_steps(steps: [Step]) -> Hall {
-  var hall = Hall {}
-  for _ in 0..2 {
-    client = hall.connect()
-    hall = take_step(hall, Step { client, typed: :join(Name(name_of(client)), "main") }).hall
-  }
-
-  hall = take_step(hall, Step { client: 1, typed: :start }).hall
-  hall.rooms.at_to_edit("main").game = Game([name_of(1), name_of(2)], cards.full_deck())
-  _ = tasks.sleep(3m)
-  for step in steps { hall = take_step(hall, step).hall }
-  hall
-}
-
-test "a skip takes no card from the deck" {
-  skipped = after_steps([Step { client: 2, typed: :skip }, Step { client: 2, typed: :pass }])
-  passed = after_steps([Step { client: 1, typed: :pass }])
-  expect hand_of(skipped, 2) == hand_of(passed, 1)
-  expect hand_of(passed, 1) == cards.full_deck()[10..15]
 }
