@@ -48,7 +48,28 @@ fn hand_of(hall: Hall, client: Int) -> List<cards.Card>? {
   copy game.hand(try seat_by_name(game, client))
 }
 
-// The mover often types, and leaving is rare, so that games get to their end.
+// How often a client who has a game does each thing. Plays are the most common, since many are
+// refused, and tries come next, since they read a hand. Going is rare, so that games get to their
+// end.
+table Intent | weight: Size {
+  drop       | 1
+  leave      | 1
+  start      | 4
+  pass       | 4
+  skip       | 4
+  hand       | 4
+  look       | 3
+  why        | 3
+  hint       | 3
+  preview    | 8
+  history    | 3
+  play       | 28
+}
+
+const weighted_intents: List<Intent> =
+  Intent.all.flat_map(intent => List.filled(intent.weight, intent))
+
+// A client with no game mostly tries to join one. In a game, half the steps go to the mover.
 fn any_step(edit rng: random.Rng, hall: Hall) -> Step {
   clients = hall.clients.keys().sorted()
   var client = clients[rng.below(clients.size)]
@@ -73,19 +94,14 @@ fn any_step(edit rng: random.Rng, hall: Hall) -> Step {
   )
   bags = [move.bag] + move.named + if rng.below(8) == 0 { [Bag(rng.below(12))] } else { [] }
   words = "{move.slot + 1} {bags.map(letter).join(" ")}"
-  line: Text = match rng.below(66) {
-    0 => return Step { client, typed: none }
-    1 => "leave"
-    2..=5 => "start"
-    6..=9 => "pass"
-    10..=13 => "skip"
-    14..=17 => "hand"
-    18..=20 => "look"
-    21..=23 => "why {letter(rng.below(12))} in {letter(move.bag)}"
-    24..=26 => "hint {Level.all[rng.below(2)].name}"
-    27..=34 => "try {words}"
-    35..=37 => "history"
-    else => "play {words}"
+  intent = weighted_intents[rng.below(weighted_intents.size)]
+  line: Text = match intent {
+    :drop => return Step { client, typed: none }
+    :leave | :start | :pass | :skip | :hand | :look | :history => intent.name
+    :why => "why {letter(rng.below(12))} in {letter(move.bag)}"
+    :hint => "hint {Level.all[rng.below(2)].name}"
+    :preview => "try {words}"
+    :play => "play {words}"
   }
 
   Step { client, typed: command.parse(line) }
