@@ -127,7 +127,8 @@ fn Hall.room_of(self, client: Int) -> Name {
 }
 
 fn Hall.game_of(self, client: Int) -> Game {
-  @rooms.at(@room_of(client)).game else fail Refused { reason: "No game has started. Type: start" }
+  @rooms.at(@room_of(client)).game()
+    else fail Refused { reason: "No game has started. Type: start" }
 }
 
 fn Hall.seat_of(self, client: Int) -> Seat {

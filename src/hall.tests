@@ -33,7 +33,16 @@ fn take_step(hall: Hall, step: Step) -> Outcome {
 }
 
 fn game_for(hall: Hall, client: Int) -> Game? {
-  hall.rooms.at(try hall.clients.get(client)?.room).game
+  hall.rooms.at(try hall.clients.get(client)?.room).game()
+}
+
+// Puts another game in the place of the room's, and leaves its clock alone.
+fn Room.swap_game(edit self, take game: Game) {
+  @stage = match @stage {
+    :gathering => panic("the room has a game")
+    :playing(_, turn_began) => :playing(game, turn_began)
+    :finished(_, ended) => :finished(game, ended)
+  }
 }
 
 fn name_of(client: Int) -> Text { "p{client}" }

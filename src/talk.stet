@@ -10,7 +10,7 @@ import ./input { Unfinished }
 import ./pace { Pace, is_slow }
 
 pub const options: listener.Options = listener.Options {
-  idle_timeout: forever,  // Guest.time_left decides this.
+  idle_timeout: forever,  // Hall.time_left decides this.
   shutdown_timeout: 4s,
   limits: tasks.Limits { cpu: :per_slice(10s), memory: 4 << 20 },
   files_per_connection: 0,
@@ -86,11 +86,9 @@ fn run(client: Int, parsed: Command) {
   shared_state.change(Shared, (state, tx) => state.run(edit tx, client, parsed))
 }
 
-// Returns how much longer the client may stay without any more input.
 fn Guest.time_left(self) -> Duration {
   now = Clock.monotonic()
-  grace = shared_state.read(Shared, state => state.grace_left(@client, now))
-  max(@last_input + hall.max_silence - now, grace)
+  shared_state.read(Shared, state => state.time_left(@client, @last_input, now))
 }
 
 fn has_output(client: Int) -> Bool { shared_state.read(Shared, state => state.has_output(client)) }

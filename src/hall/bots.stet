@@ -14,7 +14,7 @@ fn Hall.move_bots(edit self, edit tx: Tx, room_name: Name) {
   claim before Game.pass(game, seat) { last bot.choose(game, seat, _) returned none }
 
   while @bot_to_move(room_name) is some((seat, level)) {
-    game = @rooms.at(room_name).game else panic("a turn is in a game")
+    game = @rooms.at(room_name).game() else panic("a turn is in a game")
     match bot.choose(game, seat, level) {
       some(move) => @play(edit tx, room_name, game, seat, move)
       none => @pass(edit tx, room_name, game, seat)
@@ -27,7 +27,7 @@ fn Hall.move_bots(edit self, edit tx: Tx, room_name: Name) {
 // If this room exists and it's a bot's turn there, returns that bot's seat and level.
 fn Hall.bot_to_move(self, room_name: Name) -> (Seat, Level)? {
   room = try @rooms.get(room_name)
-  seat = try room.game?.position.mover()
+  seat = try room.game()?.position.mover()
   mover = room.members.first_where(member => member.seat == seat) else panic("the mover is here")
   if mover.kind is :bot(level) { (seat, level) } else { none }
 }

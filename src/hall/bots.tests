@@ -45,8 +45,7 @@ fn expect_bots_act_as_people(hall: Hall, step: Step) {
     if room.clients().all(is_stand_in) {
       expect not real.hall.rooms.has(name)
     } else {
-      expect real.hall.rooms.at(name).game == room.game
-      expect real.hall.rooms.at(name).turn_began == room.turn_began
+      expect real.hall.rooms.at(name).stage == room.stage
     }
   }
 }

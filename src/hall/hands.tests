@@ -64,23 +64,27 @@ fn expect_same_in_disguise(edit rng: random.Rng, hall: Hall, step: Step, real: O
 fn apart_from_cards(hall: Hall) -> List<Room> {
   var rng = random.new(0)
   hall.rooms.keys().sorted().map(name => {
-    room = hall.rooms.at(name)
-    Room { ..room, game: room.game.map(game => with_other_secrets(edit rng, game, none, none)) }
+    var room = copy hall.rooms.at(name)
+    if room.game() is some(game) {
+      room.swap_game(with_other_secrets(edit rng, game, none, none))
+    }
+
+    room
   })
 }
 
 fn disguised(edit rng: random.Rng, hall: Hall, viewer: Int, step: Step, is_refused: Bool) -> Hall {
   var other = copy hall
   for name in hall.rooms.keys().sorted() {
-    game = hall.rooms.at(name).game else continue
+    game = hall.rooms.at(name).game() else continue
     played = if step.typed is some(:play(move)) {
       seat_by_name(game, step.client).map(seat => Played { seat, slot: move.slot, is_refused })
     } else {
       none
     }
 
-    other.rooms.at_to_edit(name).game =
-      with_other_secrets(edit rng, game, seat_by_name(game, viewer), played)
+    other.rooms.at_to_edit(name)
+      .swap_game(with_other_secrets(edit rng, game, seat_by_name(game, viewer), played))
   }
 
   other

@@ -19,14 +19,14 @@ fn Hall.start(edit self, edit tx: Tx, room_name: Name) {
 
   for seat, edit member in room.members { member.seat = seat }
   game = Game(room.members.map(member => Text(member.name)), shuffled_deck())
-  room.game = game
+  room.stage = Stage(game, Clock.monotonic())
   @tell_room(edit tx, room_name, "The game begins.\n")
   for member in copy @rooms.at(room_name).members {
     client = member.client() else continue
     if member.seat != game.position.mover() { @show_hand(edit tx, client) }
   }
 
-  @begin_turn(edit tx, room_name, game)
+  @announce_turn(edit tx, room_name, game)
 }
 
 fn Hall.play(edit self, edit tx: Tx, room_name: Name, take game: Game, seat: Seat, move: Move) {
@@ -48,9 +48,10 @@ fn Hall.pass(edit self, edit tx: Tx, room_name: Name, take game: Game, seat: Sea
 fn Hall.skip(edit self, edit tx: Tx, client: Int) {
   var game = @game_of(client)
   room_name = @room_of(client)
-  mover = game.position.mover() else fail refusal(game, :game_over)
+  :playing(_, turn_began) = @rooms.at(room_name).stage else fail refusal(game, :game_over)
+  mover = game.position.mover() else panic("a game that's on has a mover")
   name = game.position.players[mover].name
-  if Clock.monotonic() - @rooms.at(room_name).turn_began < 1m * thinking_minutes {
+  if Clock.monotonic() - turn_began < 1m * thinking_minutes {
     fail Refused { reason: "{name} gets {thinking_minutes} minutes to think." }
   }
 
@@ -62,14 +63,14 @@ fn refusal(game: Game, foul: Foul) -> Refused { Refused { reason: view.foul(game
 
 // Keeps the game as it is after a turn, and tells the room what happened.
 fn Hall.end_turn(edit self, edit tx: Tx, room_name: Name, game: Game, news: Str) {
-  before = replace(edit @rooms.at_to_edit(room_name).game, game) else panic("a turn is in a game")
+  ended = replace(edit @rooms.at_to_edit(room_name).stage, Stage(game, Clock.monotonic()))
+  :playing(before, _) = ended else panic("a turn is in a game")
   @tell_room(edit tx, room_name, "{news}{view.scoring(before.position, game.position)}")
-  @begin_turn(edit tx, room_name, game)
+  @announce_turn(edit tx, room_name, game)
 }
 
 // Tells everyone whose turn it is, and shows that player all that they need to choose a move.
-fn Hall.begin_turn(edit self, edit tx: Tx, room_name: Name, game: Game) {
-  @rooms.at_to_edit(room_name).turn_began = Clock.monotonic()
+fn Hall.announce_turn(edit self, edit tx: Tx, room_name: Name, game: Game) {
   for member in copy @rooms.at(room_name).members {
     client = member.client() else continue
     if game.position.mover() is some(seat) and member.seat == seat {

@@ -21,20 +21,22 @@ test "a client changes only its own game, from its own seat, and only its room h
     if room is some(name) and hall.rooms.get(name) is some(before) and before.is_playing() {
       expected = game_after(before, step.client, parsed)
       expect outcome.is_refused == (expected is none)
-      expect outcome.hall.rooms.at(name).game == (expected else before.game)
+      after = outcome.hall.rooms.at(name)
+      expect if expected is some(game) { after.game() == game } else { after == before }
     }
   })
 }
 
 // Returns none if the command should be refused.
 fn game_after(room: Room, client: Int, parsed: Command) -> Game? {
-  var game = try copy room.game
+  :playing(before, turn_began) = room.stage else panic("the game is on")
+  var game = copy before
   seat = try seat_by_name(game, client)
   match parsed {
     :play(move) => game.play(seat, move) catch _ { return none }
     :preview(move) => _ = game.preview(seat, move) catch _ { return none }
     :pass => game.pass(seat) catch _ { return none }
-    :skip if game.position.is_over() or Clock.monotonic() - room.turn_began < 3m => return none
+    :skip if game.position.is_over() or Clock.monotonic() - turn_began < 3m => return none
     :skip => game.skip()
     :leave => game.leave(seat)
     :why(question) => if not game.position.board.has(question.thing) { return none }
@@ -52,7 +54,8 @@ fn expect_seats_match_names(hall: Hall) {
     expect room.clients().sorted()
       == hall.clients.keys_where((_, client) => client.room == name).sorted()
 
-    game = room.game else continue
+    game = room.game() else continue
+    expect room.is_playing() != game.position.is_over()
     for member in room.members {
       if member.seat is some(seat) {
         expect seat == seat_by_name(game, member.client() else continue)
@@ -75,7 +78,7 @@ fn after_steps(steps: [Step]) -> Hall {
   }
 
   hall = take_step(hall, Step { client: 1, typed: :start }).hall
-  hall.rooms.at_to_edit("main").game = Game([name_of(1), name_of(2)], cards.full_deck())
+  hall.rooms.at_to_edit("main").swap_game(Game([name_of(1), name_of(2)], cards.full_deck()))
   _ = tasks.sleep(3m)
   for step in steps { hall = take_step(hall, step).hall }
   hall

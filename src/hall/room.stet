@@ -10,11 +10,27 @@ fn Member.client(self) -> Int? {
   if @kind is :person(client) { client } else { none }
 }
 
-// A finished game stays until the next one starts, so that players can still ask about it. Its
-// `turn_began` is when it ended.
-data Room { members: List<Member> = [], game: Game? = none, turn_began: MonotonicTime }
+data Room { members: List<Member> = [], stage: Stage = :gathering }
 
-fn Room.is_playing(self) -> Bool { @game is some(game) and not game.position.is_over() }
+// A finished game stays until the next one starts, so that players can still ask about it.
+type Stage =
+  | gathering
+  | playing(game: Game, turn_began: MonotonicTime)
+  | finished(game: Game, ended: MonotonicTime)
+
+// The stage of a room whose game has just begun a turn, or has just ended.
+fn Stage.new(take game: Game, now: MonotonicTime) -> Stage {
+  if game.position.is_over() { :finished(game, now) } else { :playing(game, now) }
+}
+
+fn Room.game(self) -> read Game? {
+  match @stage {
+    :gathering => none
+    :playing(game, _) | :finished(game, _) => game
+  }
+}
+
+fn Room.is_playing(self) -> Bool { @stage is :playing(_, _) }
 
 fn Room.check_between_games(self) {
   if @is_playing() { fail Refused { reason: "Wait until the game is over." } }

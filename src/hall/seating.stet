@@ -6,7 +6,7 @@ fn Hall.join(edit self, edit tx: Tx, client: Int, name: Name, room_name: Name) {
     fail Refused { reason: "You're already in room {current}." }
   }
 
-  edit room = @rooms.get_or_insert(room_name, Room { turn_began: Clock.monotonic() })
+  edit room = @rooms.get_or_insert(room_name, Room {})
   if room.is_playing() {
     fail Refused { reason: "Room {room_name} is in a game. Name another: join {name} ROOM" }
   }
@@ -60,12 +60,12 @@ fn Hall.leave(edit self, edit tx: Tx, client: Int, room_name: Name) {
   if room.clients().is_empty() { return @rooms.remove(room_name) }
   @tell_room(edit tx, room_name, "{leaver.name} left.\n")
 
-  if @rooms.at(room_name).game is some(before) and not before.position.is_over() {
+  if @rooms.at(room_name).stage is :playing(before, turn_began) {
     var game = copy before
     game.leave(leaver.seat else panic("nobody joins during a game"))
     if game.position.mover() == before.position.mover()
         and game.position.rounds_scored == before.position.rounds_scored {
-      @rooms.at_to_edit(room_name).game = game
+      @rooms.at_to_edit(room_name).stage = :playing(game, turn_began)
     } else {
       @end_turn(edit tx, room_name, game, "")
     }

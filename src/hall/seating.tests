@@ -2,7 +2,7 @@ test "whoever comes and goes between games, those who stay move up, and the lead
   play_at_random(each(0..40), (edit _, hall, step, outcome) => {
     if step.typed is not some(:start) or outcome.is_refused { return }
     name = hall.clients.at(step.client).room else panic("a game starts in a room")
-    game = outcome.hall.rooms.at(name).game else panic("it started")
+    game = outcome.hall.rooms.at(name).game() else panic("it started")
 
     // Each member's place in line. Those who had no seat wait in the order that they joined.
     members = hall.rooms.at(name).members

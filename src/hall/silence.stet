@@ -1,16 +1,33 @@
 // How long a silent client may stay.
 part of hall
 
-pub const max_silence = 1h
+const max_silence = 1h
 
-// Returns how much longer a client may stay, however long ago its last input was. Whatever makes
-// that shorter also adds to the client's outbox.
-pub fn Hall.grace_left(self, client: Int, now: MonotonicTime) -> Duration {
-  room = @rooms.at(@clients.at(client).room else return 0s)
-  has_turn = room.members.any(member => {
-    member.client() == client and member.seat == room.game?.position.mover()
-  })
+// Returns how much longer a client may stay without any more input. Whatever makes that shorter
+// also adds to the client's outbox, which wakes its connection to ask again.
+pub fn Hall.time_left(
+  self,
+  client: Int,
+  last_input: MonotonicTime,
+  now: MonotonicTime,
+) -> Duration {
+  began = @silence_began(client, last_input) else return forever
+  began + max_silence - now
+}
 
-  // Someone who joined after `turn_began` has typed since then, and so gains nothing by it.
-  if room.is_playing() and not has_turn { forever } else { room.turn_began + max_silence - now }
+// Returns when the client's silence began to count, or none while it waits for a rival's move.
+fn Hall.silence_began(self, client: Int, last_input: MonotonicTime) -> MonotonicTime? {
+  room = @rooms.at(@clients.at(client).room else return last_input)
+  match room.stage {
+    :gathering => last_input
+    :playing(game, turn_began) => {
+      has_turn = room.members.any(member => {
+        member.client() == client and member.seat == game.position.mover()
+      })
+
+      if has_turn { max(last_input, turn_began) } else { none }
+    }
+    // Someone who joined after the game has typed since it ended, and so gains nothing by this.
+    :finished(_, ended) => max(last_input, ended)
+  }
 }
