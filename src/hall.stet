@@ -135,11 +135,7 @@ fn Hall.seat_of(self, client: Int) -> Seat {
   @find_seat(client) else fail Refused { reason: "You haven't been dealt in. Type: start" }
 }
 
-fn Hall.find_seat(self, client: Int) -> Seat? {
-  member = @rooms.at(@room_of(client)).members.first_where(member => member.client() == client)
-    else panic("a client is a member of its room")
-  member.seat
-}
+fn Hall.find_seat(self, client: Int) -> Seat? { @rooms.at(@room_of(client)).seat_of(client) }
 
 // Whether `seat_of` has given this seat for this client, earlier in the same call.
 spec fn is_seat_of(client: Int, seat: Seat) -> Bool {

@@ -59,6 +59,21 @@ fn Hall.skip(edit self, edit tx: Tx, client: Int) {
   @end_turn(edit tx, room_name, game, "{name} is skipped.\n")
 }
 
+// Takes a player out of the room's game, if that's still on.
+fn Hall.forfeit(edit self, edit tx: Tx, room_name: Name, seat: Seat) {
+  :playing(before, turn_began) = @rooms.at(room_name).stage else return
+  had_turn = before.position.mover() == seat
+  var game = copy before
+  game.leave(seat)
+
+  // Someone else's turn goes on, and so does its clock, unless they're now the last player left.
+  if had_turn or game.position.is_over() {
+    @end_turn(edit tx, room_name, game, "")
+  } else {
+    @rooms.at_to_edit(room_name).stage = :playing(game, turn_began)
+  }
+}
+
 fn refusal(game: Game, foul: Foul) -> Refused { Refused { reason: view.foul(game.position, foul) } }
 
 // Keeps the game as it is after a turn, and tells the room what happened.

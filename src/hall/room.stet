@@ -37,3 +37,11 @@ fn Room.check_between_games(self) {
 }
 
 fn Room.clients(self) -> List<Int> { @members.filter_map(member => member.client()) }
+
+// Returns where this client is among the members.
+fn Room.place_of(self, client: Int) -> Size {
+  @members.find_where(member => member.client() == client)
+    else panic("a client is a member of its room")
+}
+
+fn Room.seat_of(self, client: Int) -> Seat? { @members[@place_of(client)].seat }

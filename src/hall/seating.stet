@@ -54,20 +54,8 @@ fn Hall.dismiss(edit self, edit tx: Tx, room_name: Name, name: Name) {
 fn Hall.leave(edit self, edit tx: Tx, client: Int, room_name: Name) {
   @clients.at_to_edit(client).room = none
   edit room = @rooms.at_to_edit(room_name)
-  at = room.members.find_where(member => member.client() == client)
-    else panic("a client is a member of its room")
-  leaver = room.members.remove(at)
+  leaver = room.members.remove(room.place_of(client))
   if room.clients().is_empty() { return @rooms.remove(room_name) }
   @tell_room(edit tx, room_name, "{leaver.name} left.\n")
-
-  if @rooms.at(room_name).stage is :playing(before, turn_began) {
-    var game = copy before
-    game.leave(leaver.seat else panic("nobody joins during a game"))
-    if game.position.mover() == before.position.mover()
-        and game.position.rounds_scored == before.position.rounds_scored {
-      @rooms.at_to_edit(room_name).stage = :playing(game, turn_began)
-    } else {
-      @end_turn(edit tx, room_name, game, "")
-    }
-  }
+  if leaver.seat is some(seat) { @forfeit(edit tx, room_name, seat) }
 }
