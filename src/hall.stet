@@ -11,6 +11,7 @@ part hall/silence
 
 import shared_state { SharedState, Table, Tx, Visitor }
 import tasks
+import ./board { Question }
 import ./bot { Level }
 import ./command { Command, Name, Refused }
 import ./game { Foul, Game, Move }
@@ -88,10 +89,7 @@ fn Hall.obey(edit self, edit tx: Tx, client: Int, command: Command) {
     :seat_bot(name, level) => @seat_bot(edit tx, @room_of(client), name, level)
     :dismiss(name) => @dismiss(edit tx, @room_of(client), name)
     :start => @start(edit tx, @room_of(client))
-    :look => {
-      position = @game_of(client).position
-      @tell(edit tx, client, view.whole_board(position) + view.status(position))
-    }
+    :look => @show_board(edit tx, client)
     :history => @show_history(edit tx, client)
     :hand => @show_hand(edit tx, client)
     :play(move) => @play(edit tx, @room_of(client), @game_of(client), @seat_of(client), move)
@@ -99,26 +97,14 @@ fn Hall.obey(edit self, edit tx: Tx, client: Int, command: Command) {
     :hint(level) => @hint(edit tx, client, level)
     :pass => @pass(edit tx, @room_of(client), @game_of(client), @seat_of(client))
     :skip => @skip(edit tx, client)
-    :why(question) => {
-      board = @game_of(client).position.board
-      for thing in [question.thing, :bag(question.bag)] {
-        if not board.has(thing) {
-          fail Refused { reason: "This game has no bag {thing.name()}." }
-        }
-      }
-
-      @tell(edit tx, client, reasoning.explain(board.work_out(), question))
-    }
+    :why(question) => @show_reasoning(edit tx, client, question)
     :leave => {
       @leave(edit tx, client, @room_of(client))
       @tell(edit tx, client, "You left the room.\n")
     }
     :rules => @tell(edit tx, client, help.rules)
     :help => @tell(edit tx, client, help.commands)
-    :quit => {
-      @tell(edit tx, client, "Goodbye.\n")
-      @clients.at_to_edit(client).outbox.is_last = true
-    }
+    :quit => @say_goodbye(edit tx, client)
   }
 }
 

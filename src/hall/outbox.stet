@@ -25,6 +25,12 @@ pub fn Hall.refuse(edit self, edit tx: Tx, client: Int, refused: Refused) {
   @tell(edit tx, client, "! {refused.reason}\n")
 }
 
+// The client's connection ends once this is sent, and only then does it give up its place.
+fn Hall.say_goodbye(edit self, edit tx: Tx, client: Int) {
+  @tell(edit tx, client, "Goodbye.\n")
+  @clients.at_to_edit(client).outbox.is_last = true
+}
+
 // This is woken whenever the client's outbox grows.
 pub fn output_for(client: Int) -> tasks.Notify { output_added.derive(client) }
 
