@@ -4,13 +4,12 @@
 
 import cli
 import net
-import semaphore { Semaphore }
 import tasks
 import server/listener
 import ./bot
 import ./game
 import ./hall { Shared }
-import ./pace { Busy, Core }
+import ./pace { Line, Permits }
 import ./privacy  // for its proof
 import ./talk
 
@@ -33,15 +32,19 @@ data Options is cli.Cli {
 // The exit code is 2 for a bad option, and 1 for any other failure.
 fn main() {
   Options { listen: address } = cli.read<Options>("bags")
-  with Shared = hall.new(), Core = Semaphore(1), Busy = Semaphore(1) {
-    has_listened = listener.serve(
+  if not serve(address, talk.options) { tasks.quit(1) }
+}
+
+// Serves an empty hall until a shutdown. Returns false if it couldn't listen.
+fn serve(address: net.Address, options: listener.Options) -> Bool {
+  with Shared = hall.new(), Line = Permits() {
+    listener.serve(
       address.host,
       address.port,
-      talk.options,
+      options,
       port => Console.line("listening on {address.line_with_port(port)}"),
       connection => talk.handle_connection(edit connection),
       talk.send_goodbye,
     )
-    if not has_listened { tasks.quit(1) }
   }
 }

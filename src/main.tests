@@ -2,29 +2,22 @@
 import server/scenarios { wait, write_bytes }
 import ./cards { Card }
 
-pub fn with_server(scenario: fn()) {
-  scenarios.run(main, settings: ["--listen", "127.0.0.1:8090"], scenario)
-}
+const arguments: [Str] = ["--listen", "127.0.0.1:8090"]
+
+pub fn with_server(scenario: fn()) { scenarios.run(main, settings: arguments, scenario) }
 
 pub const places = 4
 
 // A scene has no memory limit, so main would take far too many clients to fill.
 fn small_server() -> u8 {
-  with Shared = hall.new(), Core = Semaphore(1), Busy = Semaphore(1) {
-    expect listener.serve(
-      "127.0.0.1",
-      8090,
-      listener.Options { ..talk.options, max_connections: places },
-      _ => {},
-      connection => talk.handle_connection(edit connection),
-      talk.send_goodbye,
-    )
-  }
-
+  Options { listen: address } = cli.read<Options>("bags") catch _ { return 2 }
+  expect serve(address, listener.Options { ..talk.options, max_connections: places })
   0
 }
 
-pub fn with_small_server(scenario: fn()) { scenarios.run(small_server, scenario) }
+pub fn with_small_server(scenario: fn()) {
+  scenarios.run(small_server, settings: arguments, scenario)
+}
 
 // Sends text on the named connection, which stays open, and returns what arrives within a second.
 pub fn send(connection: Str, text: Str) -> Text {

@@ -1,6 +1,6 @@
 // Shares the server's one core among clients. Slow commands run one at a time, and between any two
 // of them the server greets newcomers and answers quick lines.
-import semaphore { Semaphore }
+import semaphore { Request, Response, Semaphore }
 import tasks
 import ./command { Command }
 
@@ -10,10 +10,17 @@ const max_streak = 3
 const pause = 1s
 const max_backlog = 256
 
-// Every slow command waits in line for Core. A busy client's waits for Busy first, so however many
-// of those there are, only one is ahead of anyone else's. Each has to be given just one permit.
-pub shared port Core = Semaphore
-pub shared port Busy = Semaphore
+pub shared port Line = Permits { ask_core, ask_busy }
+
+// Every slow command waits in line for `core`. A busy client's waits for `busy` first, so however
+// many of those there are, only one is ahead of anyone else's.
+pub type Permits { core: Semaphore, busy: Semaphore }
+
+pub fn Permits.new() -> Permits { Permits { core: Semaphore(1), busy: Semaphore(1) } }
+
+fn Permits.ask_core(edit self, request: Request) -> Response { @core.handle(request) }
+
+fn Permits.ask_busy(edit self, request: Request) -> Response { @busy.handle(request) }
 
 pub fn is_slow(command: Command) -> Bool {
   match command {
@@ -37,17 +44,20 @@ pub fn Pace.run<E>(edit self, backlog: Int, work: fn() fails E) fails E | tasks.
   if Clock.monotonic() - @last_ran >= pause { @streak = 0 }
   @streak += 1
   if @streak > max_streak or backlog > max_backlog {
-    semaphore.with_permit(Busy, () => @run_alone(work))
+    semaphore.with_permit_from(request => Line.ask_busy(request), () => @run_alone(work))
   } else {
     @run_alone(work)
   }
 }
 
 fn Pace.run_alone<E>(edit self, work: fn() fails E) fails E | tasks.CancelReason {
-  semaphore.with_permit(Core, () => {
-    // The work never waits, so this is when other tasks run, and find the permit taken.
-    _ = tasks.sleep(0s)
-    @last_ran = Clock.monotonic()
-    work()
-  })
+  semaphore.with_permit_from(
+    request => Line.ask_core(request),
+    () => {
+      // The work never waits, so this is when other tasks run, and find the permit taken.
+      _ = tasks.sleep(0s)
+      @last_ran = Clock.monotonic()
+      work()
+    },
+  )
 }

@@ -1,7 +1,7 @@
 // Work takes no simulated time, so these commands sleep instead.
 import sim
 
-with Core = Semaphore(1), Busy = Semaphore(1)
+with Line = Permits()
 
 // About the most that three bots take over six moves.
 type Cost = Int where 1 <= it <= 300  // in milliseconds
