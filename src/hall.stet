@@ -59,7 +59,7 @@ pub fn Hall.disconnect(edit self, edit tx: Tx, client: Int) {
 }
 
 // The bots move in the same change as the command, so no other command can come between them.
-pub fn Hall.run(edit self, edit tx: Tx, client: Int, command: Command) {
+pub fn Hall.obey_and_move_bots(edit self, edit tx: Tx, client: Int, command: Command) {
   claim before Hall.obey(_, _, asker, asked) { asker == client and asked == command }
 
   // The client's room isn't left waiting for a bot.

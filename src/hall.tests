@@ -17,7 +17,7 @@ data Outcome { hall: Hall, is_refused: Bool, heard: Map<Int, Text> }
 fn take_step(hall: Hall, step: Step) -> Outcome {
   var draft = copy hall, tx = Tx.for_test(), is_refused = false
   if step.typed is some(typed) {
-    draft.run(edit tx, step.client, typed) catch refused {
+    draft.obey_and_move_bots(edit tx, step.client, typed) catch refused {
       draft = copy hall
       draft.refuse(edit tx, step.client, refused)
       is_refused = true

@@ -4,7 +4,7 @@ import semaphore { Request, Response, Semaphore }
 import tasks
 import ./command { Command }
 
-// A client is busy once it has sent more than this many slow commands without a pause, or while
+// A client is busy once it has put more than this many commands in line without a pause, or while
 // more than this many bytes of its input are waiting.
 const max_streak = 3
 const pause = 1s
@@ -12,7 +12,7 @@ const max_backlog = 256
 
 pub shared port Line = Permits { ask_core, ask_busy }
 
-// Every slow command waits in line for `core`. A busy client's waits for `busy` first, so however
+// Every command in the line waits for `core`. A busy client's waits for `busy` first, so however
 // many of those there are, only one is ahead of anyone else's.
 pub type Permits { core: Semaphore, busy: Semaphore }
 
@@ -22,25 +22,29 @@ fn Permits.ask_core(edit self, request: Request) -> Response { @core.handle(requ
 
 fn Permits.ask_busy(edit self, request: Request) -> Response { @busy.handle(request) }
 
-pub fn is_slow(command: Command) -> Bool {
+pub fn waits_in_line(command: Command) -> Bool {
   match command {
-    // These may have to choose moves, for a hint or for bots.
+    // These are slow, since they may have to choose moves, for a hint or for bots.
     :hint(_) | :start | :play(_) | :pass | :skip | :leave => true
-    // Or else `bot` and `dismiss` could be repeated to fill the outbox of someone who is in line.
+    // This is quick, but `bot` and `dismiss` could otherwise be repeated to fill the outbox of
+    // someone who is in line.
     :dismiss(_) => true
-    :join(_, _) | :seat_bot(_, _) | :quit => false
+    // This only says goodbye. Any bots move afterward, when the connection ends, as they do if it's
+    // dropped. That's outside the line, but no client can do it twice.
+    :quit => false
+    :join(_, _) | :seat_bot(_, _) => false
     :look | :history | :hand | :preview(_) | :why(_) | :rules | :help => false
   }
 }
 
-// One client's slow commands: how many it has sent since it paused, and when the last one ran.
+// How many commands a client has put in line since it paused, and when the last one ran.
 pub type Pace { streak: Int = 0, last_ran: MonotonicTime }
 
 pub fn Pace.new() -> Pace { Pace { last_ran: Clock.monotonic() } }
 
-// Waits in line, and then does the work of a slow command. `backlog` is the size of the input
+// Waits in line, and then does a command's work. `backlog` is the size of the input
 // that's waiting behind it.
-pub fn Pace.run<E>(edit self, backlog: Int, work: fn() fails E) fails E | tasks.CancelReason {
+pub fn Pace.schedule<E>(edit self, backlog: Int, work: fn() fails E) fails E | tasks.CancelReason {
   if Clock.monotonic() - @last_ran >= pause { @streak = 0 }
   @streak += 1
   if @streak > max_streak or backlog > max_backlog {

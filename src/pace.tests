@@ -13,7 +13,7 @@ type Crowd = List<Stranger> where 1 <= it.size <= 50
 // Runs one slow command, and returns how long it had to wait.
 fn Pace.time_wait(edit self, backlog: Int, cost: Duration) -> Duration {
   began = Clock.monotonic()
-  @run(backlog, () => { _ = tasks.sleep(cost) })
+  @schedule(backlog, () => { _ = tasks.sleep(cost) })
   Clock.monotonic() - began - cost
 }
 
@@ -71,6 +71,8 @@ test "clients who are busy in the same way each wait for the others just once" (
 test "a command that's refused gives up its place in line" {
   var pace = Pace()
   for _ in 0..5 {
-    expect pace.run(0, () => { fail command.Refused { reason: "no" } }) fails command.Refused { .. }
+    expect pace.schedule(0, () => { fail command.Refused { reason: "no" } }) fails command.Refused {
+      ..,
+    }
   }
 }

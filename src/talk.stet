@@ -1,4 +1,5 @@
-// Handles one connection: it reads each line, runs it, and sends whatever is in the outbox.
+// Handles one connection: it reads each line, hands its command to the hall, and sends
+// whatever is in the outbox.
 import net
 import shared_state
 import tasks
@@ -7,7 +8,7 @@ import ./command { Command, Refused }
 import ./hall { Shared }
 import ./help
 import ./input { Unfinished }
-import ./pace { Pace, is_slow }
+import ./pace { Pace, waits_in_line }
 
 pub const options: listener.Options = listener.Options {
   idle_timeout: forever,  // Hall.time_left decides this.
@@ -56,34 +57,48 @@ pub fn handle_connection(edit connection: listener.Connection) {
   }
 }
 
-// Waits for input, and runs any line that it ends. Returns early if there's something to send.
+// Waits for input, and submits any command that it ends. Returns early if there's news to send.
 fn Guest.serve_input(edit self, edit connection: listener.Connection) {
+  if not @wait_for_input(edit connection) { return }
+  parsed = @read_command(edit connection) else return
+  @submit(edit connection, parsed)
+}
+
+// Returns whether there's input to read, and fails if the client has been silent for too long.
+fn Guest.wait_for_input(edit self, edit connection: listener.Connection) -> Bool {
   connection.mark_idle()
   news = hall.output_for(@client)
   match connection.wait_for_input_or(news, @time_left(), () => has_output(@client)) {
     :input => @last_input = Clock.monotonic()
     // Nothing waits between this check and giving up the seat, so the turn can't move on meanwhile.
     :timed_out if @time_left() <= 0s => fail listener.EndReason.idle
-    :timed_out | :condition_met => return
+    :timed_out | :condition_met => return false
   }
 
-  // This takes even part of a line, so the wait above is the only one for input. A wait for the
-  // line's end would hold back the client's news, and couldn't follow its game's time limits.
+  true
+}
+
+// Returns none if the line is blank, or isn't finished. This takes even part of a line, since a
+// wait for its end would hold back the client's news, and couldn't follow its game's time limits.
+fn Guest.read_command(edit self, edit connection: listener.Connection) -> Command? {
   piece = connection.read_some(connection.buffered().find_or_end('\n') + 1)
-  line = @unfinished.add(piece) else return
-  if line.is_blank() { return }
-  parsed = command.parse(line)
-  if not is_slow(parsed) { return run(@client, parsed) }
+  line = try @unfinished.add(piece)
+  if line.is_blank() { none } else { command.parse(line) }
+}
+
+fn Guest.submit(edit self, edit connection: listener.Connection, parsed: Command) {
+  if not waits_in_line(parsed) { return hand_to_hall(@client, parsed) }
 
   // Earlier replies needn't wait in line too.
   connection.flush()
-  @pace.run(connection.buffered_size(), () => run(@client, parsed)) catch tasks.CancelReason(_) {
+  backlog = connection.buffered_size()
+  @pace.schedule(backlog, () => hand_to_hall(@client, parsed)) catch tasks.CancelReason(_) {
     fail listener.EndReason.draining
   }
 }
 
-fn run(client: Int, parsed: Command) {
-  shared_state.change(Shared, (state, tx) => state.run(edit tx, client, parsed))
+fn hand_to_hall(client: Int, parsed: Command) {
+  shared_state.change(Shared, (state, tx) => state.obey_and_move_bots(edit tx, client, parsed))
 }
 
 fn Guest.time_left(self) -> Duration {
