@@ -1,5 +1,5 @@
 import random
-import ./helpers { any_move, names, sample_hand, stacked }
+import ./helpers { any_game, any_move, sample_hand, stacked }
 import ./view
 
 // ann has labeled A "everything not in D", and bob holds these cards.
@@ -30,8 +30,8 @@ test "hard plays for a higher total even if the margin stays the same" {
   expect choose(game, 1, :hard) == Move { slot: 0, bag: 3 }
 }
 
-// A slow model, from the ticket's words. It tries all that a player could type, and reads the
-// totals from the words of each reply.
+// A slow model of "How a bot chooses" in README.md. It tries all that a player could type, and
+// reads the totals from the words of each reply.
 fn model_choice(game: Game, seat: Seat, level: Level) -> Move? {
   var tried = List<(List<Int>, Move)>()
   for move in all_that_can_be_typed() {
@@ -74,12 +74,10 @@ fn model_measure(game: Game, after: Board, seat: Seat, level: Level) -> List<Int
 }
 
 test "in games of random moves, each level chooses as the model does" {
-  var rng = random.new(each(0..24)), deck = cards.full_deck()
-  rng.shuffle(edit deck)
-  count = rng.between(2, 4)
-  var game = Game(names(count), deck)
+  var rng = random.new(each(0..24))
+  var game = any_game(edit rng)
   while game.position.mover() is some(mover) {
-    seat = rng.below(count)
+    seat = rng.below(game.position.players.size)
     if rng.below(4) == 0 and not game.position.players[seat].has_left {
       for level in Level.all {
         expect choose(game, seat, level) == model_choice(game, seat, level)

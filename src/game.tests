@@ -1,6 +1,5 @@
 import random
-import ./helpers { Players, names, stacked }
-import ./things { bags_of }
+import ./helpers { Players, any_game, any_move, names, stacked }
 
 const duel: List<Card> = [
   :outside,
@@ -126,18 +125,14 @@ test "the last player left wins at once" {
 }
 
 test "no card is lost or made in a game of random moves" {
-  var rng = random.new(each(0..60)), deck = cards.full_deck()
-  rng.shuffle(edit deck)
-  count = rng.between(2, 4)
-  var game = Game(names(count), deck)
+  deck = cards.full_deck()
+  var rng = random.new(each(0..60))
+  var game = any_game(edit rng)
   while game.position.mover() is some(seat) {
-    slot = rng.below(hand_size)
-    rivals = game.position.board.bags().filter(bag => owner(bag) != seat)
-    named = rng.sample(rivals, game.hand(seat)[slot].blank_count())
     match rng.below(30) {
-      0 => game.leave(rng.below(count))
+      0 => game.leave(rng.below(game.position.players.size))
       1..=4 => game.pass(seat)
-      else => game.play(seat, Move { slot, bag: bags_of(seat)[rng.below(3)], named })
+      else => game.play(seat, any_move(edit rng, game, seat))
     }
 
     everywhere = game.deck

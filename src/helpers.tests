@@ -81,6 +81,13 @@ pub const sample_hand: List<Card> = [
 // Deals these cards first, five to a player, and then a full deck.
 pub fn stacked(count: Players, top: [Card]) -> Game { Game(names(count), top + cards.full_deck()) }
 
+// Deals a shuffled deck to two, three or four players.
+pub fn any_game(edit rng: random.Rng) -> Game {
+  var deck = cards.full_deck()
+  rng.shuffle(edit deck)
+  Game(names(rng.between(2, 4)), deck)
+}
+
 // Returns a move that this seat could make on its turn.
 pub fn any_move(edit rng: random.Rng, game: Game, seat: Seat) -> Move {
   slot = rng.below(hand_size)

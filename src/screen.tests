@@ -2,9 +2,7 @@
 // them against each other and against the reasoning, all through games of random moves.
 import random
 import ./board { Question, model_things }
-import ./cards
-import ./game { Game }
-import ./helpers { any_move, names }
+import ./helpers { any_game, any_move }
 import ./position { Position }
 import ./reasoning
 import ./things { letter }
@@ -14,9 +12,8 @@ import ./view
 data ShownBag { words: Text, worth: Int, sure: List<Text>, unsettled: List<Text> }
 
 test "the board, a preview, the reasoning and the scores all agree" {
-  var rng = random.new(each(0..24)), deck = cards.full_deck()
-  rng.shuffle(edit deck)
-  var game = Game(names(rng.between(2, 4)), deck)
+  var rng = random.new(each(0..24))
+  var game = any_game(edit rng)
   while game.position.mover() is some(seat) {
     before = copy game.position
     if rng.below(25) == 0 {
