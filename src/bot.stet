@@ -1,7 +1,7 @@
 // How the computer chooses a move, for a bot or for a hint.
 import ./board { Board }
 import ./cards { Card }
-import ./game { Game, Move, Slot, is_allowed, with_card }
+import ./game { Game, Move, Slot, is_legal, with_card }
 import ./position { Position, income }
 import ./things { Bag, Seat, bags_of, owner }
 
@@ -13,7 +13,7 @@ pub fn choose(game: Game, seat: Seat, level: Level) -> Move? {
 
   // A play is legal, and strictly better than the board as it stands.
   claim if result is some(chosen) {
-    is_allowed(game, seat, chosen)
+    is_legal(game.position.board, seat, game.hand(seat), chosen)
       and merit(game.position, game.preview(seat, chosen), seat, level)
         > merit(game.position, game.position.board, seat, level)
   }
@@ -158,13 +158,6 @@ fn fillings(blanks: Size, bags: [Bag]) -> List<List<Bag>> {
     2 => bags.flat_map(first => bags.map(second => [first, second]))
     else => panic("no card has more than two blanks")
   }
-}
-
-spec fn is_legal(board: Board, seat: Seat, held: [Card], move: Move) -> Bool {
-  move.slot < held.size
-    and owner(move.bag) == seat
-    and move.named.size == held[move.slot].blank_count()
-    and every named in move.named { named < board.labels.size and owner(named) != seat }
 }
 
 spec fn is_rival(position: Position, seat: Seat, other: Seat) -> Bool {

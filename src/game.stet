@@ -105,7 +105,7 @@ pub fn Game.history(self, reader: Seat?) -> List<Turn> {
 
 // Returns the board as it would be after this move, whoever's turn it is.
 pub fn Game.preview(self, seat: Seat, move: Move) -> Board fails Foul {
-  claim succeeds == is_allowed(self, seat, move)
+  claim succeeds == is_legal(@position.board, seat, @hands[seat], move)
 
   with_card(@position.board, seat, @hands[seat][move.slot], move)
 }
@@ -269,14 +269,16 @@ spec fn keeps_other_hands(before: Game, after: Game, seat: Seat) -> Bool {
 }
 
 spec fn is_fair(game: Game, seat: Seat, move: Move) -> Bool {
-  game.position.mover() == seat and is_allowed(game, seat, move)
+  game.position.mover() == seat and is_legal(game.position.board, seat, game.hands[seat], move)
 }
 
-// It's the player's own bag, and each of the card's blanks names a rival's bag.
-pub spec fn is_allowed(game: Game, seat: Seat, move: Move) -> Bool {
-  3 * seat <= move.bag < 3 * seat + 3
-    and move.named.size == game.hands[seat][move.slot].blank_count()
+// It's a card from this hand, for the player's own bag, and each of its blanks names a rival's bag.
+// This doesn't call `owner`, which the code that it checks does.
+pub spec fn is_legal(board: Board, seat: Seat, held: [Card], move: Move) -> Bool {
+  move.slot < held.size
+    and 3 * seat <= move.bag < 3 * seat + 3
+    and move.named.size == held[move.slot].blank_count()
     and every named in move.named {
-      named < 3 * game.position.players.size and not (3 * seat <= named < 3 * seat + 3)
+      named < board.labels.size and not (3 * seat <= named < 3 * seat + 3)
     }
 }
