@@ -2,7 +2,7 @@
 // the hands that were traded in.
 import ./board { Board }
 import ./cards { Card, Label }
-import ./position { Position, are_scores_due, is_after_leaving, is_after_turn, is_past }
+import ./position { Position, are_scores_due, is_after_leaving, is_after_turn, is_past, round_of }
 import ./things { Bag, Seat, owner }
 
 pub const hand_size = 5
@@ -31,7 +31,7 @@ pub type Game {
     }
   }
 
-  claim every turn in @turns { is_past(@position, turn.round - 1, turn.seat) }
+  claim every turn in @turns { is_past(@position, turn.round, turn.seat) }
 
   // Only the scoring of a round ever changes a score.
   claim every method { are_scores_due(old @position, @position) }
@@ -250,7 +250,7 @@ spec fn copies(game: Game, card: Card) -> Int {
 spec fn adds_turn(before: Game, after: Game, deed: Deed) -> Bool {
   turn = after.turns.last() else return false
   after.turns == before.turns + [turn]
-    and turn.round == before.position.rounds_scored + 1
+    and turn.round == round_of(before.position)
     and turn.seat == before.position.mover()
     and turn.deed == deed
 }

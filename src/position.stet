@@ -17,7 +17,7 @@ pub type Position {
 }
   claim min_players <= @players.size <= max_players
   claim @board.labels.size == @players.size * bags_each
-  claim is_queue(@waiting, @players, @rounds_scored)
+  claim is_queue(@waiting, @players, @rounds_scored + 1)
 
   // A game ends after its last round, or once one player is left, and at no other time.
   claim @rounds_scored <= last_round(@players)
@@ -142,7 +142,7 @@ pub fn income(contents: Contents, seat: Seat) -> Int {
 // The lead moves along by one seat each round.
 fn order(players: [Player], rounds_scored: Size) -> List<Seat> {
   proved require min_players <= players.size <= max_players
-  claim is_queue(result, players, rounds_scored)
+  claim is_queue(result, players, rounds_scored + 1)
   claim every seat in 0..players.size { players[seat].has_left or result.has(seat) }
 
   List

@@ -1,4 +1,5 @@
-// The rules for turns, rounds and scores, as the claims state them. None of it runs.
+// The rules for turns, rounds and scores, as the claims state them. None of it runs. Rounds count
+// from 1, as players count them.
 part of position
 
 // Somebody played or passed, and nobody left.
@@ -20,9 +21,12 @@ pub spec fn is_after_leaving(before: Position, after: Position, leaver: Seat) ->
     }
 }
 
-// This seat's place in this round has gone by. Rounds count from 0.
+// The round that's being played, or the one after the last that was scored if the game is over.
+pub spec fn round_of(position: Position) -> Int { position.rounds_scored + 1 }
+
+// This seat's place in this round has gone by.
 pub spec fn is_past(position: Position, round: Int, seat: Int) -> Bool {
-  if round != position.rounds_scored { return round < position.rounds_scored }
+  if round != round_of(position) { return round < round_of(position) }
   mover = position.mover() else return true
   place(seat, position.players, round) < place(mover, position.players, round)
 }
@@ -38,21 +42,21 @@ spec fn are_same_players(before: Position, after: Position, leaver: Seat?) -> Bo
 // the round is scored, and the turn goes to the first who is here in the next round's order.
 spec fn has_moved_on(before: Position, after: Position) -> Bool {
   mover = before.mover() else return false
-  round = before.rounds_scored
+  round = round_of(before)
   from = place(mover, before.players, round) + 1
   if any seat: Seat { is_due(seat, after.players, round, from) } {
-    after.rounds_scored == round and has_first_due(after, from)
-  } else if round + 1 < last_round(after.players) {
-    after.rounds_scored == round + 1 and has_first_due(after, 0)
+    round_of(after) == round and has_first_due(after, from)
+  } else if round < last_round(after.players) {
+    round_of(after) == round + 1 and has_first_due(after, 0)
   } else {
-    after.rounds_scored == round + 1 and after.is_over()
+    after.rounds_scored == round and after.is_over()
   }
 }
 
 // It's the turn of the first player who is still here, from this place on in the round's order.
 spec fn has_first_due(position: Position, from: Int) -> Bool {
   mover = position.mover() else return false
-  (players, round) = (position.players, position.rounds_scored)
+  (players, round) = (position.players, round_of(position))
   is_due(mover, players, round, from) and every other: Seat {
     if is_due(other, players, round, from) {
       place(mover, players, round) <= place(other, players, round)
@@ -60,10 +64,10 @@ spec fn has_first_due(position: Position, from: Int) -> Bool {
   }
 }
 
-// How many seats come before this one in a round. Rounds count from 0, which seat 0 leads, and the
-// lead moves on by a seat each round.
+// How many seats come before this one in a round. Seat 0 leads round 1, and the lead moves on by a
+// seat each round.
 spec fn place(seat: Int, players: [Player], round: Int) -> Int {
-  lead = round.floor_mod(max(players.size, 1))
+  lead = (round - 1).floor_mod(max(players.size, 1))
   if seat >= lead { seat - lead } else { seat - lead + players.size }
 }
 
