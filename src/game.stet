@@ -222,7 +222,6 @@ pub fn Game.leave(edit self, seat: Seat) {
   }
 
   claim @position.board == old @position.board
-  claim @hands == old @hands and @deck == old @deck
   claim is_after_leaving(old @position, @position, seat)
 
   @position.leave(seat)

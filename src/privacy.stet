@@ -13,7 +13,7 @@ pub type Action = preview(Move) | play(Move) | pass | skip | leave
 // Every reply is made from one of these, from a Position, or from the reader's own hand or history.
 type Outcome = shown(Board) | moved(Position) | refused(Foul)
 
-inline fn outcome(take game: Game, seat: Seat, action: Action) -> Outcome fails nothing {
+inline fn apply(edit game: Game, seat: Seat, action: Action) -> Outcome fails nothing {
   match action {
     :preview(move) => return :shown(game.preview(seat, move) catch foul { return :refused(foul) })
     :play(move) => game.play(seat, move) catch foul { return :refused(foul) }
@@ -27,8 +27,12 @@ inline fn outcome(take game: Game, seat: Seat, action: Action) -> Outcome fails 
 
 // In two games that look the same, an action has the same outcome, refusals included, whatever is
 // in their decks and hands. Only the one card that's being tried or played has to match.
-pub fn hidden_cards_change_nothing(a: Game, b: Game, seat: Seat, action: Action) -> ProofOnly<Bool>
-    fails nothing {
+pub fn hidden_cards_change_nothing(
+  take a: Game,
+  take b: Game,
+  seat: Seat,
+  action: Action,
+) -> ProofOnly<Bool> fails nothing {
   claim result
 
   if a.position != b.position { return proof_only(true) }
@@ -36,8 +40,8 @@ pub fn hidden_cards_change_nothing(a: Game, b: Game, seat: Seat, action: Action)
     return proof_only(true)
   }
 
-  in_a = outcome(a, seat, action)
-  in_b = outcome(b, seat, action)
+  in_a = apply(edit a, seat, action)
+  in_b = apply(edit b, seat, action)
 
   // One kind of action at a time, or the search is long.
   proof {
@@ -49,25 +53,12 @@ pub fn hidden_cards_change_nothing(a: Game, b: Game, seat: Seat, action: Action)
   proof_only(in_a == in_b)
 }
 
-inline fn history_after(take game: Game, seat: Seat, action: Action, reader: Seat?) -> List<Turn>
-    fails nothing {
-  match action {
-    :preview(_) => {}
-    :play(move) => game.play(seat, move) catch _ {}
-    :pass => game.pass(seat) catch _ {}
-    :skip => game.skip()
-    :leave => game.leave(seat)
-  }
-
-  game.history(reader)
-}
-
 // Every history begins empty. Two games that look the same to a reader, histories included, still
 // have the same history after any action, whatever is in their decks and hands. Only a card that's
 // being played has to match, or a hand that the reader is trading in.
 pub fn history_gives_no_card_away(
-  a: Game,
-  b: Game,
+  take a: Game,
+  take b: Game,
   seat: Seat,
   action: Action,
   reader: Seat?,
@@ -81,9 +72,9 @@ pub fn history_gives_no_card_away(
 
   if action is :pass and seat == reader and a.hand(seat) != b.hand(seat) { return proof_only(true) }
 
-  in_a = history_after(a, seat, action, reader)
-  in_b = history_after(b, seat, action, reader)
-  proof_only(in_a == in_b)
+  _ = apply(edit a, seat, action)
+  _ = apply(edit b, seat, action)
+  proof_only(a.history(reader) == b.history(reader))
 }
 
 // A bot's move, or a hint, depends on no other hand and not on the deck.
