@@ -15,9 +15,9 @@ pub data Way { conditions: List<Condition> }
 // A question's answer is yes if any of these ways works out.
 pub data Rule { ways: List<Way> }
 
-// For a yes or a no, `step` is the step of the reasoning that settled it. For an unsettled
-// question, it's the pass in which `rule_out_circles` reopened it.
-pub data Finding { verdict: Verdict, step: Int }
+// `settle` finds answers in waves. For a yes or a no, `wave` is the one that settled
+// it. For an unsettled question, it's the pass in which `rule_out_circles` reopened it.
+pub data Finding { verdict: Verdict, wave: Int }
 
 pub fn Condition.is_met(self, findings: [Finding]) -> Bool {
   findings[@question].verdict == if @wants_yes { Verdict.yes } else { Verdict.no }
@@ -51,22 +51,22 @@ fn Rule.is_broken(self, findings: [Finding]) -> Bool {
   @ways.all(way => way.is_broken(findings))
 }
 
-// Works outward from the plain facts. Each step reads only what earlier steps found, so it can't
+// Works outward from the plain facts. Each wave reads only what earlier waves found, so it can't
 // matter which question it looks at first.
 pub fn settle(rules: [Rule]) -> List<Finding> {
   claim is_right(rules, result)
   claim terminates
 
-  var known = List.filled(rules.size, Finding { verdict: :unsettled, step: 0 }), step = 0
+  var known = List.filled(rules.size, Finding { verdict: :unsettled, wave: 0 }), wave = 0
   loop {
-    // Whatever has been settled is justified, and each step settles something more.
-    invariant is_right_so_far(rules, known, step)
+    // Whatever has been settled is justified, and each wave settles something more.
+    invariant is_right_so_far(rules, known, wave)
     decreases open_count(known)
 
-    step += 1
-    var next = follow_rules(rules, known, step)
+    wave += 1
+    var next = follow_rules(rules, known, wave)
     if next == known {
-      next = rule_out_circles(rules, known, step)
+      next = rule_out_circles(rules, known, wave)
       if has_same_verdicts(next, known) { return next }
     }
 
@@ -79,9 +79,9 @@ fn has_same_verdicts(a: [Finding], b: [Finding]) -> Bool {
 }
 
 // Settles each question whose answer follows directly from what's known.
-fn follow_rules(rules: [Rule], known: [Finding], step: Int) -> List<Finding> {
-  proved require is_right_so_far(rules, known, step - 1)
-  claim is_right_so_far(rules, result, step)
+fn follow_rules(rules: [Rule], known: [Finding], wave: Int) -> List<Finding> {
+  proved require is_right_so_far(rules, known, wave - 1)
+  claim is_right_so_far(rules, result, wave)
   claim if result == known { leaves_nothing_met(rules, known) }
   claim result == known or open_count(result) < open_count(known)
 
@@ -89,7 +89,7 @@ fn follow_rules(rules: [Rule], known: [Finding], step: Int) -> List<Finding> {
   for question, rule in rules {
     invariant every at in 0..known.size {
       if at < question {
-        is_followed(rules[at], known, step, known[at], next[at])
+        is_followed(rules[at], known, wave, known[at], next[at])
       } else {
         next[at] == known[at]
       }
@@ -97,9 +97,9 @@ fn follow_rules(rules: [Rule], known: [Finding], step: Int) -> List<Finding> {
 
     if known[question].verdict != :unsettled { continue }
     if rule.is_met(known) {
-      next[question] = Finding { verdict: :yes, step }
+      next[question] = Finding { verdict: :yes, wave }
     } else if rule.is_broken(known) {
-      next[question] = Finding { verdict: :no, step }
+      next[question] = Finding { verdict: :no, wave }
     }
   }
 
@@ -108,20 +108,20 @@ fn follow_rules(rules: [Rule], known: [Finding], step: Int) -> List<Finding> {
 
 // Answers no to the questions that could only be yes by assuming each other. It supposes that
 // every unsettled question is a no, and then reopens each that still has a way to be yes.
-fn rule_out_circles(rules: [Rule], known: [Finding], step: Int) -> List<Finding> {
-  proved require is_right_so_far(rules, known, step - 1)
-  claim is_supposition(rules, known, result, step)
-  claim is_right_so_far(rules, result, step)
+fn rule_out_circles(rules: [Rule], known: [Finding], wave: Int) -> List<Finding> {
+  proved require is_right_so_far(rules, known, wave - 1)
+  claim is_supposition(rules, known, result, wave)
+  claim is_right_so_far(rules, result, wave)
 
   var supposed = known.map(finding => {
-    if finding.verdict == :unsettled { Finding { verdict: :no, step } } else { finding }
+    if finding.verdict == :unsettled { Finding { verdict: :no, wave } } else { finding }
   })
 
   var pass = 0
   loop {
-    invariant is_supposition(rules, known, supposed, step)
+    invariant is_supposition(rules, known, supposed, wave)
     invariant every at in 0..supposed.size {
-      if supposed[at].verdict == :unsettled { supposed[at].step <= pass }
+      if supposed[at].verdict == :unsettled { supposed[at].wave <= pass }
     }
 
     decreases supposed.size - open_count(supposed)
@@ -146,7 +146,7 @@ fn reopen(rules: [Rule], known: [Finding], supposed: [Finding], pass: Int) -> Li
   for question, rule in rules {
     is_supposed = known[question].verdict == :unsettled and supposed[question].verdict == :no
     if is_supposed and not rule.is_broken(supposed) {
-      next[question] = Finding { verdict: :unsettled, step: pass }
+      next[question] = Finding { verdict: :unsettled, wave: pass }
     }
   }
 
@@ -159,19 +159,19 @@ pub fn grounds(rules: [Rule], findings: [Finding], question: Size) -> List<Condi
   claim are_grounds(rules[question], findings, findings[question], result)
 
   ways = rules[question].ways
-  Finding { verdict, step } = findings[question]
+  Finding { verdict, wave } = findings[question]
   match verdict {
     :yes => {
       way = ways.first_where(
         way => way.conditions.all(
-          condition => condition.is_met(findings) and condition.is_earlier(findings, step)
+          condition => condition.is_met(findings) and condition.is_earlier(findings, wave)
         )
       ) else panic("a yes is proven")
       way.conditions
     }
-    :no => ways.map(way => way.obstacle(findings, step))
+    :no => ways.map(way => way.obstacle(findings, wave))
     :unsettled => {
-      way = ways.first_where(way => way.is_open(findings, step))
+      way = ways.first_where(way => way.is_open(findings, wave))
         else panic("an unsettled question is possible")
       way.conditions
     }
@@ -186,25 +186,25 @@ pub fn lead(findings: [Finding], given: [Condition]) -> Condition {
     else panic("an unsettled question doesn't follow")
 }
 
-pub fn Condition.is_earlier(self, findings: [Finding], step: Int) -> Bool {
-  findings[@question].step < step
+pub fn Condition.is_earlier(self, findings: [Finding], wave: Int) -> Bool {
+  findings[@question].wave < wave
 }
 
 // An earlier answer is a plainer reason than a circle, so it's preferred.
-fn Way.obstacle(self, findings: [Finding], step: Int) -> Condition {
+fn Way.obstacle(self, findings: [Finding], wave: Int) -> Condition {
   broken = @conditions.filter(condition => condition.is_broken(findings))
-  broken.first_where(condition => condition.is_earlier(findings, step))
+  broken.first_where(condition => condition.is_earlier(findings, wave))
     else broken.first_where(
-      condition => condition.wants_yes and findings[condition.question].step == step
+      condition => condition.wants_yes and findings[condition.question].wave == wave
     )
     else panic("a no is refuted")
 }
 
 // Following such ways always leads to a circle that has a "not" in it.
-fn Way.is_open(self, findings: [Finding], step: Int) -> Bool {
+fn Way.is_open(self, findings: [Finding], wave: Int) -> Bool {
   @conditions.all(condition => {
     condition.is_met(findings)
       or (not condition.is_broken(findings)
-        and (not condition.wants_yes or condition.is_earlier(findings, step)))
+        and (not condition.wants_yes or condition.is_earlier(findings, wave)))
   })
 }

@@ -10,10 +10,10 @@ fn any_of(conditions: [Condition]) -> Rule {
 
 fn verdicts(rules: [Rule]) -> Text { settle(rules).map(finding => finding.verdict.name).join(" ") }
 
-test "answers spread outward from plain facts, a step at a time" {
+test "answers spread outward from plain facts, a wave at a time" {
   rules = [all_of([no(1), yes(2)]), all_of([no(2)]), all_of([]), any_of([])]
   expect verdicts(rules) == "yes no yes no"
-  expect settle(rules).map(finding => finding.step) == [3, 2, 1, 1]
+  expect settle(rules).map(finding => finding.wave) == [3, 2, 1, 1]
   expect verdicts([]) == ""
 }
 

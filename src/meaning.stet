@@ -12,16 +12,16 @@ pub spec fn is_justified(board: Board, findings: [Finding]) -> Bool {
 }
 
 pub spec fn has_its_reason(board: Board, findings: [Finding], thing: Thing, bag: Bag) -> Bool {
-  Finding { verdict, step } = findings.get(Question { thing, bag }.index()) else return false
-  step >= 0 and match verdict {
-    // It rests wholly on earlier steps, so it never assumes itself.
-    :yes => takes(board, Evidence { findings, standard: :settled_before(step) }, thing, bag)
+  Finding { verdict, wave } = findings.get(Question { thing, bag }.index()) else return false
+  wave >= 0 and match verdict {
+    // It rests wholly on earlier waves, so it never assumes itself.
+    :yes => takes(board, Evidence { findings, standard: :settled_before(wave) }, thing, bag)
 
     // The label leaves it out, even if all that isn't yet ruled out goes its way.
-    :no => not takes(board, Evidence { findings, standard: :not_closed_by(step) }, thing, bag)
+    :no => not takes(board, Evidence { findings, standard: :not_closed_by(wave) }, thing, bag)
 
     // The label could still take it, without assuming that it does, but doesn't surely take it.
-    :unsettled => takes(board, Evidence { findings, standard: :open_at(step) }, thing, bag)
+    :unsettled => takes(board, Evidence { findings, standard: :open_at(wave) }, thing, bag)
       and not takes(board, Evidence { findings, standard: :sure }, thing, bag)
   }
 }
@@ -30,8 +30,8 @@ pub spec fn has_its_reason(board: Board, findings: [Finding], thing: Thing, bag:
 pub spec type Standard =
   | sure                 // any yes or no
   | not_false            // that, or anything unsettled
-  | settled_before(Int)  // a yes or a no from an earlier step
-  | not_closed_by(Int)   // all that this step hasn't ruled out
+  | settled_before(Int)  // a yes or a no from an earlier wave
+  | not_closed_by(Int)   // all that this wave hasn't ruled out
   | open_at(Int)         // all that isn't false, apart from assuming an "in" that comes later
 
 pub spec data Evidence { findings: List<Finding>, standard: Standard }
@@ -86,10 +86,10 @@ spec fn Evidence.allows(self, need: Condition) -> Bool {
   match @standard {
     :sure => holds
     :not_false => not logic.is_false(need, @findings)
-    :settled_before(step) => holds and logic.step_of(need, @findings) < step
-    :not_closed_by(step) => not logic.closes(need, @findings, step)
-    :open_at(step) => not logic.is_false(need, @findings)
-      and (not need.wants_yes or holds or logic.step_of(need, @findings) < step)
+    :settled_before(wave) => holds and logic.wave_of(need, @findings) < wave
+    :not_closed_by(wave) => not logic.closes(need, @findings, wave)
+    :open_at(wave) => not logic.is_false(need, @findings)
+      and (not need.wants_yes or holds or logic.wave_of(need, @findings) < wave)
   }
 }
 

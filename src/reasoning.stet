@@ -4,25 +4,26 @@ import ./logic { Condition, Verdict }
 import ./things { Bag, Thing, letter }
 import ./view { paragraph }
 
-// A player can ask about any line, so a longer argument is read in parts.
-const max_lines = 20
+// A player can ask about any step, so a longer argument is read in parts.
+const max_steps = 20
 
-// A verdict of one bag, and its grounds. Plain facts have no grounds, and share a line.
-data Line { bag: Bag, items: List<Thing>, verdict: Verdict, step: Int, grounds: List<Condition> }
+// A verdict of one bag, and its grounds. Plain facts have no grounds, and share a step. `wave`
+// is when the solver found the verdict.
+data Step { bag: Bag, items: List<Thing>, verdict: Verdict, wave: Int, grounds: List<Condition> }
 
 pub fn explain(contents: Contents, question: Question) -> Text {
-  lines = argument(contents, question)
-  var text = "Is {question.thing.name()} in {letter(question.bag)}? {answer(lines[0].verdict)}\n"
-  for line in lines.first_items(max_lines) { text.add(paragraph(sentence(contents, line), 2)) }
-  if lines.get(max_lines) is some(next) {
+  steps = argument(contents, question)
+  var text = "Is {question.thing.name()} in {letter(question.bag)}? {answer(steps[0].verdict)}\n"
+  for step in steps.first_items(max_steps) { text.add(paragraph(sentence(contents, step), 2)) }
+  if steps.get(max_steps) is some(next) {
     text.add(
       "  There's more. Ask about any step, as in: why {next.items[0].name()} in {letter(next.bag)}\n"
     )
   }
 
-  if lines[0].verdict == :unsettled {
+  if steps[0].verdict == :unsettled {
     text.add("That leads to a circle with a \"not\" in it, which no plain fact settles.\n")
-  } else if lines.any(line => not assumptions(contents, line).is_empty()) {
+  } else if steps.any(step => not assumptions(contents, step).is_empty()) {
     text.add("Nothing gets into a bag by assuming itself.\n")
   }
 
@@ -35,14 +36,14 @@ table answer(verdict: Verdict) -> Str {
   :unsettled => "That can't be settled."
 }
 
-// Returns the line for a question, and then those for all that it rests on, each only once. From
-// an unsettled line, it follows just one need.
-fn argument(contents: Contents, asked: Question) -> List<Line> {
-  var lines = List<Line>(), queue: List<Size> = [asked.index()], done = 0
+// Returns the step for a question, and then those for all that it rests on, each only once. From
+// an unsettled step, it follows just one need.
+fn argument(contents: Contents, asked: Question) -> List<Step> {
+  var steps = List<Step>(), queue: List<Size> = [asked.index()], done = 0
   while queue.get(done) is some(index) {
     done += 1
     Question { thing, bag } = Question.from_index(index)
-    logic.Finding { verdict, step } = contents.findings[index]
+    logic.Finding { verdict, wave } = contents.findings[index]
     grounds = contents.grounds(thing, bag)
     if verdict == :unsettled {
       queue.push_unique(logic.lead(contents.findings, grounds).question)
@@ -50,31 +51,31 @@ fn argument(contents: Contents, asked: Question) -> List<Line> {
       for ground in grounds { queue.push_unique(ground.question) }
     }
 
-    alike = lines.find_where(
-      line => line.bag == bag and line.verdict == verdict and line.grounds.is_empty()
+    alike = steps.find_where(
+      step => step.bag == bag and step.verdict == verdict and step.grounds.is_empty()
     )
     if grounds.is_empty() and alike is some(at) {
-      lines[at].items.push(thing)
+      steps[at].items.push(thing)
     } else {
-      lines.push(Line { bag, items: [thing], verdict, step, grounds })
+      steps.push(Step { bag, items: [thing], verdict, wave, grounds })
     }
   }
 
-  lines
+  steps
 }
 
-fn sentence(contents: Contents, line: Line) -> Text {
-  bag = letter(line.bag)
-  label = contents.board.labels[line.bag] else return "{bag} has no label, so it holds nothing."
+fn sentence(contents: Contents, step: Step) -> Text {
+  bag = letter(step.bag)
+  label = contents.board.labels[step.bag] else return "{bag} has no label, so it holds nothing."
   takes = "{bag} takes \"{label.phrase()}\""
-  items = named(line.items, "and")
-  match line.verdict {
-    :yes if line.grounds.is_empty() => "{takes}, which plainly includes {items}."
-    :no if line.grounds.is_empty() => "{takes}, which plainly leaves out {items}."
-    :yes => "{takes}, and {facts(contents, line.grounds)}, so {items} is in {bag}."
+  items = named(step.items, "and")
+  match step.verdict {
+    :yes if step.grounds.is_empty() => "{takes}, which plainly includes {items}."
+    :no if step.grounds.is_empty() => "{takes}, which plainly leaves out {items}."
+    :yes => "{takes}, and {facts(contents, step.grounds)}, so {items} is in {bag}."
     :no => {
-      known = line.grounds.filter(ground => ground.is_earlier(contents.findings, line.step))
-      assumed = assumptions(contents, line)
+      known = step.grounds.filter(ground => ground.is_earlier(contents.findings, step.wave))
+      assumed = assumptions(contents, step)
       var obstacles = List<Text>()
       if not known.is_empty() { obstacles.push(facts(contents, known)) }
       if not assumed.is_empty() {
@@ -83,7 +84,7 @@ fn sentence(contents: Contents, line: Line) -> Text {
 
       "{takes}, but {obstacles.join(", and ")}, so {items} is not in {bag}."
     }
-    :unsettled => "{takes}, so {items} is in {bag} if {way_in(contents, line.grounds)}"
+    :unsettled => "{takes}, so {items} is in {bag} if {way_in(contents, step.grounds)}"
   }
 }
 
@@ -127,10 +128,10 @@ fn absences(contents: Contents, needs: [Condition]) -> Text? {
   "{letter(bag)} holds {held}. That's {status} of the {items.size} things."
 }
 
-// Returns the grounds that were only ruled out along with the line itself.
-fn assumptions(contents: Contents, line: Line) -> List<Condition> {
-  if line.verdict != :no { return [] }
-  line.grounds.filter(ground => not ground.is_earlier(contents.findings, line.step))
+// Returns the grounds that were only ruled out along with the step itself.
+fn assumptions(contents: Contents, step: Step) -> List<Condition> {
+  if step.verdict != :no { return [] }
+  step.grounds.filter(ground => not ground.is_earlier(contents.findings, step.wave))
 }
 
 // Says what a condition asks for.

@@ -21,7 +21,7 @@ test "a yes and a no are traced back to plain facts" {
       + `A takes "everything red", which plainly includes D.`
 }
 
-test "plain facts about one bag share a line" {
+test "plain facts about one bag share a step" {
   board = labeled([("A", :all_bags, ""), ("D", :shaped(:key), "")])
   expect why(board, "A", 3).ends_with(
     "but A doesn't hold red-key, green-key or blue-key, so A is not in D. "
@@ -145,11 +145,11 @@ test "every question on a busy board gets a short answer, whose last line is tru
       expect text.lines()[0].ends_with(answer(contents.verdict(thing, bag)))
       expect text.size < 8000
 
-      lines = argument(contents, Question { thing, bag })
-      if lines[0].verdict == :unsettled {
-        leads = lines.map(line => logic.lead(contents.findings, line.grounds))
+      steps = argument(contents, Question { thing, bag })
+      if steps[0].verdict == :unsettled {
+        leads = steps.map(step => logic.lead(contents.findings, step.grounds))
         back_to = Question.from_index(leads[leads.size - 1].question)
-        start = lines.find_where(line => line.bag == back_to.bag and line.items == [back_to.thing])
+        start = steps.find_where(step => step.bag == back_to.bag and step.items == [back_to.thing])
           else panic("the chain doesn't close")
         expect leads[start..].any(lead => not lead.wants_yes)
       }
