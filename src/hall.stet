@@ -121,7 +121,7 @@ fn Hall.seat_of(self, client: Int) -> Seat {
   @find_seat(client) else fail Refused { reason: "You haven't been dealt in. Type: start" }
 }
 
-fn Hall.find_seat(self, client: Int) -> Seat? { @rooms.at(@room_of(client)).seat_of(client) }
+fn Hall.find_seat(self, client: Int) -> Seat? { @rooms.at(@room_of(client)).find_seat(client) }
 
 // Whether `seat_of` has given this seat for this client, earlier in the same call.
 spec fn is_seat_of(client: Int, seat: Seat) -> Bool {

@@ -44,4 +44,4 @@ fn Room.place_of(self, client: Int) -> Size {
     else panic("a client is a member of its room")
 }
 
-fn Room.seat_of(self, client: Int) -> Seat? { @members[@place_of(client)].seat }
+fn Room.find_seat(self, client: Int) -> Seat? { @members[@place_of(client)].seat }

@@ -20,7 +20,7 @@ fn Hall.silence_began(self, client: Int, last_input: MonotonicTime) -> Monotonic
   room = @rooms.at(@clients.at(client).room else return last_input)
   match room.stage {
     :gathering => last_input
-    :playing(game, turn_began) if room.seat_of(client) == game.position.mover() =>
+    :playing(game, turn_began) if room.find_seat(client) == game.position.mover() =>
       max(last_input, turn_began)
     :playing(_, _) => none
     // Someone who joined after the game has typed since it ended, and so gains nothing by this.
