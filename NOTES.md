@@ -35,7 +35,7 @@ None.
 
 ### Games
 - Two blanks may name the same bag.
-- Leaving, quitting and a dropped connection all forfeit. The player's bags keep their labels and can still be named, but stop scoring. The last player left wins at once, and that round isn't scored.
+- Leaving, quitting, a lost connection and being dropped for silence all forfeit. The player's bags keep their labels and can still be named, but stop scoring. The last player left wins at once, and that round isn't scored.
 - Players who tie share the win.
 - A shutdown or a restart ends every game with no winner, and nobody forfeits by it.
 - A finished game can be looked at and asked about until the next one starts. `hint` then says that it's over, even to someone who wasn't dealt in.

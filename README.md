@@ -1,13 +1,53 @@
 # The Bag of All Bags
 
-A card game for two to four players, where bags collect things by written labels. A label about other bags can fill yours, or tangle a rival's in paradox. This is its server, written in Stet.
+This is the server for a card game for two to four players. You label your bags with phrase cards such as "everything red", and they collect whatever the labels describe. A label about other bags can fill yours, or tangle a rival's in paradox. The server works out what's in each bag, keeps the score, and explains its reasoning to anyone who asks. You can play with friends, or alone against the computer.
 
 ## Running it
+
+The server is written in Stet. Build it and start it from this folder:
 
     stet build
     tmp/main --listen 127.0.0.1:7000
 
-Each player connects with any line-by-line client, such as `nc 127.0.0.1 7000`, and types `join NAME`. Then anyone types `start`. To play alone, type `join ann`, then `bot rob`, then `start`. Games are kept in memory, and there are no passwords or encryption. A name that's hard to guess is all that keeps strangers out of a room.
+Each player then connects from another terminal, with any line-by-line client:
+
+    nc 127.0.0.1 7000
+
+Games are kept in memory, and there are no passwords or encryption. Anyone who guesses a room's name can take its seats, start its game or flood it with news, so choose a name that's hard to guess if strangers can reach the server.
+
+## Your first game
+
+This starts a game against a computer player, which is called a bot. Type each line that's marked with `>`, without the mark. You'll get just these replies, with your own cards in place of the dots.
+
+    > join ann
+    ann joined room main. Here now: ann.
+    > bot rob
+    rob (hard bot) joined room main. Here now: ann, rob.
+    > start
+    The game begins.
+
+    ann: 0 points, +0 a round as things stand
+      A (red)   no label
+      B (green) no label
+      C (blue)  no label
+    rob: 0 points, +0 a round as things stand
+      D (red)   no label
+      E (green) no label
+      F (blue)  no label
+    Your cards, for your bags A, B, C:
+      1. ...
+      2. ...
+      3. ...
+      4. ...
+      5. ...
+    Round 1 of 6: it's ann's turn.
+    > why red-key in A
+    Is red-key in A? No.
+      A has no label, so it holds nothing.
+
+Now type `hint`. The reply names a move, such as `play 2 A`, and shows what it would do. Type that move, and rob will answer at once. After six turns like that, the server says who won, and `start` deals again.
+
+To play with friends, have each of them connect and type `join` with their own name before anyone types `start`. These are all the commands:
 
 | Type | To |
 |-|-|
@@ -24,13 +64,14 @@ Each player connects with any line-by-line client, such as `nc 127.0.0.1 7000`, 
 | `why red-key in A` | ask for the reasoning about any trinket or bag |
 | `pass` | end your turn, and trade your hand for a new one |
 | `skip` | end the turn of a player who has taken over three minutes. They keep their hand |
-| `rules`, `help`, `leave`, `quit` | |
+| `rules`, `help` | read the rules, or the list of commands |
+| `leave`, `quit` | give up your seat, or disconnect as well |
 
 ## The game
 
 There are nine trinkets: a key, a coin and a bell in each of red, green and blue. You own three bags, one of each color, and hold five cards. Bags are things too, so a bag can hold bags, even itself, and one thing can be in many bags.
 
-On your turn, put a card on one of your bags as its new label, and draw another. Fill each blank with a **rival's** bag. A bag with no label is empty. The deck has 48 cards:
+On your turn, put a card on one of your bags in place of any label that it had, and draw another. Fill each blank with a **rival's** bag. A bag with no label is empty. The deck has 48 cards:
 
 | Card | Copies | Card | Copies |
 |-|-|-|-|
@@ -42,27 +83,17 @@ On your turn, put a card on one of your bags as its new label, and draw another.
 | everything in _ but not in _ | 4 | every bag that doesn't hold itself | 4 |
 | everything in the bags that _ holds | 3 | every bag that doesn't hold _ | 4 |
 
-After each label, the server works outward from plain facts. A thing is **in** a bag only if that follows without assuming itself, so two bags that just copy each other are empty. It's **unsettled** if it hangs on a circle with a "not" in it, which no plain fact decides. Otherwise it's **out**. With "every bag that doesn't hold itself" on A:
+After each label, the server works outward from plain facts, and gives each thing one of three verdicts for each bag:
 
-    why A in A
-    Is A in A? That can't be settled.
-      A takes "every bag that doesn't hold itself", so A is in A if A is not in
-        A, and that's unsettled.
-    That leads to a circle with a "not" in it, which no plain fact settles.
+- A thing is **in** the bag only if that follows without assuming itself.
+- It's **unsettled** if it hangs on a circle with a "not" in it, which no plain fact decides. A bag of "every bag that doesn't hold itself" is always unsettled about itself.
+- Otherwise it's **out**. So two bags that just copy each other are empty, and a bag of "every bag that holds itself" doesn't hold itself.
 
-After each round, all your bags score: **+1** for a sure trinket, **+2** for a sure bag, and **-1** for anything unsettled. Then the lead moves on by a seat. The best total after six rounds wins, or after eight with four players.
+Each part of a label is judged by itself, so "everything in D but not in D" is unsettled wherever D is, and isn't simply empty.
 
-So "everything not in D" makes A worth 21 while D is empty, until D's owner labels it "everything in A", and both drop to -15.
+After each round, all your bags score **+1** for a sure trinket, **+2** for a sure bag, and **-1** for anything unsettled. Then the lead moves on by a seat. The best total after six rounds wins, or after eight with four players. In a game for two, a bag of everything that's not in a rival's empty bag is worth 21. But if the rival labels that bag to copy yours, both drop to -15.
 
-`history` helps you count cards. It works whenever `look` does, and only you get the reply. It recalls each label that a play covered, and each hand that you traded in. A rival's pass also puts five cards under the deck, but you aren't shown them, even after the game. This is what ann gets:
-
-    Round 1:
-      ann labels A "everything not in D".
-      bob passes.
-    Round 2:
-      bob is skipped.
-      ann labels A "everything red".
-        under the deck: everything not in _
+A covered label or a traded hand goes under the deck in order, and it's fair to count cards. `history` helps with that. It works whenever `look` does, and recalls each label that a play covered, and each hand that you traded in. A rival's pass also puts five cards under the deck, but you aren't shown them, even after the game.
 
 ## How a bot chooses
 
@@ -77,7 +108,7 @@ A choice usually takes about 2 ms, and the slowest hand that was measured took 8
 
 ## Load
 
-All rooms share one core. Bots keep to two seconds in up to fifty rooms that set three of them moving at the same instant. That limit depends on the machine: with fifty, the slowest turn took 1.3 seconds on one, and 2.5 on another.
+All rooms share one core. The server is meant to finish the bots' moves within two seconds in up to fifty rooms, even if each sets three bots moving at the same instant. A slower machine may take longer. With fifty such rooms, the slowest turn took 1.3 seconds on one machine, and 2.5 on a slower one.
 
 There's no limit on a client's pace, but one that asks for hints or plays without a pause waits behind the others. With up to fifty such connections, everyone else gets their greeting and each reply within two seconds, however recently they connected.
 
