@@ -114,86 +114,58 @@ There's no limit on a client's pace, but one that asks for hints or plays withou
 
 A full server turns newcomers away, and never puts out a client that it has greeted, whether or not that client has typed. An hour of silence frees a place, so silent connections can keep a server full for an hour.
 
-## What's proved, and what's tested
+## What's proved
 
-The proofs cover every input, for calls that return. That the server never panics isn't proved. A panic ends one connection, and drops the change that it was making.
+`stet prove --thorough` proves these rules for every input, for calls that return. They're proved of the game itself, and of the functions that answer a command. The server's work around those is in the next section.
 
-All the rules below share one gap. They're proved of the game itself, and of the functions that answer a command. The server's work around those is only tested:
+- **What's in a bag.** Every verdict follows the rules above, by a statement of what each card means (`takes` in src/meaning.stet). Nothing gets in by assuming itself, and a bag of all bags that don't hold themselves is always unsettled about itself. A board has only one justified set of verdicts, so the order of examination can't matter, and the solver always ends.
+- **The reasoning.** The facts that are picked to explain a yes or a no are true, and are enough to decide it. The conditions that are picked for an unsettled thing would together put it in the bag, and none of them is false.
+- **Moves.** A play is accepted exactly when it's your turn, the bag is yours and each blank names a rival's bag. It changes that one label, just as trying it showed. A refused play or pass changes nothing. A client plays, tries and passes only from its own seat, and only `skip` skips a turn.
+- **Cards.** Only your own play or pass changes your hand. Cards are drawn from the top of the deck and go back under it, and none is lost or made.
+- **Turns and scores.** Turns go round as described above, among those who are still here. A score changes only when a round is scored, by the points above. A game ends just after its last round or when one player is left, and the winners are those still here with the best score.
+- **Privacy.** The board, scores, turn or refusal that comes of a try, a move or leaving depends on no hidden card, apart from the one that's tried or played. The server reads a hand only to show it or to choose a move from it, and addresses a hand or a hint only to that seat's client.
+- **The history.** Each play, pass or skip adds one true entry, and nothing else changes it. You're given all of it but the hands that others traded in, so it gives no hidden card away. It's addressed only to you, and asking changes no game.
+- **Bots and hints.** A chosen play is legal and improves the board by its level's measure, and no legal play beats the choice. The choice depends on no other hand and not on the deck, and a hint changes no game. A bot makes just that move, by the same rules as a person. Once a command has been carried out or a connection has ended, it's not a bot's turn in the room that the client was in.
 
-- passing on just what was typed, such as a card's number or a hint's level, and changing nothing else on the way
-- looking up the client's room, game and seat
-- keeping the game as it is after a move
-- delivering each message to the client that it's addressed to, and to nobody else
+## What's only tested
 
-**What's in a bag** is proved, for every card, against a statement of what its label means (`takes` in src/meaning.stet):
+`stet test --thorough --scripts` runs all the tests. Keep `--thorough`, since the scripts' time limits are for the optimized build.
 
-- A thing is in a bag exactly when the label surely takes it, and out exactly when the label can't. Otherwise it's unsettled. Each part of a label is judged by itself, so "everything in D but not in D" is unsettled wherever D is.
-- A thing that's in got there by earlier steps alone, so it never assumes itself. A thing that's out has no way in, or none but by assuming itself. An unsettled thing still has a possible way in that doesn't assume itself.
-- A board has only one set of verdicts that can be justified like that, so the order of examination can't matter. The solver always ends.
-- A bag of all bags that don't hold themselves is always unsettled about itself, and a bag of all bags that do is never in itself. A bag with no label is empty, and so are two that just copy each other.
-- The facts that are picked to explain a yes or a no are true, and are enough by the label to decide it. For an unsettled thing, the explanation picks conditions that would together put it in the bag. None of them is false, and the one that it goes on to explain is unsettled.
+- **The server's work around the game.** That means reading commands and passing on just what was typed, finding the client's room, game and seat, keeping the game after a move, and delivering each message to nobody but its client. It also means that a try or a refusal is private, that a refused line changes nothing, and that `leave` removes just the client who typed it.
+- **Rooms and connections.** Seating, the shuffle, when `skip` is allowed, silence, unfinished lines, shutdowns and a full server are tested, and so are players who act at once, drop out or stop reading.
+- **All the wording.** The board, tries, scores, the reasoning and the history are read back from their words, and compared with each other or with slow models. So is the rule that an unsettled thing's reasoning leads to a circle with a "not" in it. Each card's words and number of copies are tested too.
+- **Privacy from end to end.** Each step of random games is repeated with different hidden cards, and each client has to be sent the same text, apart from the cards that it draws.
+- **The rest of what bots do.** The order of ties, a hint's level, finding which bot's turn it is, and that the bots' moves come to an end are all tested.
+- **How long anyone waits.** The built server is timed with twenty rooms of bots, and with newcomers beside fifty busy connections. The times for fifty rooms were measured by hand.
 
-These stop short of the words. That `takes` says what's printed on each card is for a reader to judge, and hundreds of boards are compared with a separate, slow model, and with the same boards in another order. Each card's words and number of copies are tested.
+Two things are left for a reader to check: that `takes` says what's printed on each card, and that the methods of `Game` which package.stet lets the server call are those in src/privacy.stet.
 
-**The game** is proved to keep these rules:
-
-- It accepts a play exactly when it's that seat's turn, the bag is its own, and each blank names a rival's bag. A play changes that one label, to the card from the hand. A refused play or pass changes nothing.
-- On your turn, a play gives the board that trying it gave, or the same refusal.
-- Only a play or a pass changes a hand, and never another player's. A skip changes no hand, label or card of the deck. Cards are drawn from the top of the deck, a covered label or a traded hand goes under it, and no card is lost or made.
-- The turn goes to the next player who is still here, and the lead moves on by a seat each round. A round is scored exactly when nobody who is still here has yet to move in it, unless only one player is left.
-- A score changes only when a round is scored, and then by the points above for that player's three bags, unless they've left. Each thing in play counts once for each bag.
-- A game ends after six rounds, or eight with four players, or once one player is left, and at no other time. The winners are just those who are still here with the best score, and there's always one.
-
-**A hand is private.** This much is proved:
-
-- The board, scores, turn or refusal that comes of a try, a play, a pass, a skip or leaving depends on no card in the deck or in any hand, apart from the one that's tried or played (src/privacy.stet). A new game's board, scores and first turn don't depend on the shuffle.
-- The server reads a hand only to show it, or to choose a move from it. A hand or a hint is addressed only to the client whose seat it was read from.
-- A client plays, tries and passes only from its own seat, and only `skip` skips a turn.
-
-It's only tested that a try's result or a refusal is addressed to nobody else, and that `leave` removes just the client who typed it. The server can call only the methods of `Game` that are covered above, since package.stet makes a call of any other a compile error. That the methods it allows are those in the proof is for a reader to check.
-
-In src/hall.tests, six clients type at random. Each line is then repeated with different cards wherever one client can't see them, and that client has to be sent the same text, apart from the cards that it draws. The test does the same with commands that are generated from the `Command` type, so a new command is tested without being listed. A bot's move may depend on its hand, so where one moves, that check is made with a person in its place. The shuffle takes each swap from the system's unpredictable numbers, which is only tested.
-
-Timing isn't private. A bot takes a few milliseconds longer if it holds cards with two blanks, and a rival could measure that.
-
-**The history** is proved to keep these rules:
-
-- A new game's is empty. Each play, pass or skip adds one turn at its end, for the player and the round that were up. Nothing else changes it, not even a refused move or leaving.
-- A play is recorded with its bag, its label and the card that it covered, and a pass with the hand that was traded in, in order.
-- It never goes back a round, or lists a player twice in one. Each bag's label is the one from the last play that it lists on that bag.
-- You're given all of that, apart from the hands that others traded in. What a move adds to your history depends on no card in the deck or in any hand, apart from the one that's played or a hand that you trade in.
-- It's read for your own seat and addressed only to you, and reading it changes no room or game.
-
-Its wording is only tested. After every step of random games, with and without bots, each client's history is compared with notes that were taken from the words that its room heard, and from its own hands.
-
-**Bots and hints** get their moves from one function, and this much is proved:
-
-- A chosen play is legal, and strictly better by its level's measure than the board as it stands. No legal play beats the choice, whether that's a play or a pass.
-- The choice depends on no other hand, and not on the deck.
-- Working out a hint changes no room or game.
-- A bot plays or passes just as that function chose for its seat and level, and through the same moves of `Game` as a person, so the rules above bind it.
-- Once a command has been carried out, or a connection has ended, it's not a bot's turn in the room that the client was in.
-
-The order of ties is only tested, against a slow model that tries all that a player could type and reads the totals from `try`'s words. So are the words of a hint, that it's for the level that you typed, finding which bot's turn it is, and that the bots' moves come to an end. In random games, each step is repeated with people in the bots' places who type each hint, and everyone has to hear the same text.
-
-**Only tested:**
-
-- The wording of the reasoning, and that following an unsettled thing's needs leads to a circle with a "not" in it. On hundreds of boards, every step of every answer is read back from its words, and checked against the board and the slow model.
-- The wording of the board, a try and the scoring. Through games of random moves, they're read back and checked against each other and against the answers to `why`.
-- The server: reading commands, rooms, seating and dismissing bots, the seats in each new game, when `skip` is allowed, that a refused line changes nothing, that a shutdown names no winner, when a client is dropped for silence and that a waiting player isn't, that an unfinished line costs nothing more than silence, that a full server puts nobody out, and how it copes with players who act at once, drop out or stop reading. On the built program, test/run.stet plays fifty games at once, then twenty with three bots each, whose moves have to come within two seconds, and test/crowd.stet fills the server with clients that have stopped reading.
-- How long anyone waits. src/pace.tests checks who goes first among drawn crowds of busy clients, and test/run.stet times newcomers beside fifty connections that are busy in each of six ways. Its times are for the optimized build, so run it with `stet test --thorough --scripts`.
+Two more aren't promised. The server isn't proved never to panic, though a panic ends just one connection and drops the change that it was making. And timing isn't private: a bot takes a few milliseconds longer if it holds cards with two blanks, which a rival could measure.
 
 ## The code
 
-| In src/ | |
+NOTES.md has the rules that must always hold, and the finer points of play. A file's tests are beside it, in a file that ends in .tests.
+
+| In src/ | What it has |
 |-|-|
 | logic.stet, justified.stet | the solver, and what it means for its answer to be right |
-| things.stet, cards.stet | trinkets and bags, and the cards |
+| things.stet, cards.stet, shuffle.stet | trinkets and bags, the cards, and the shuffle |
 | board.stet, meaning.stet | the rules that labels are turned into, and what each label means |
 | position.stet, turns.stet | what everyone may know of a game, and the rules for turns and scores |
 | game.stet, privacy.stet | the hands, the deck, the moves and their history, and the proof that they give no card away |
 | bot.stet | how a bot or a hint chooses a move |
 | view.stet, reasoning.stet, help.stet | what players read |
 | input.stet, command.stet | the lines that players type, and what they mean |
-| hall.stet, talk.stet, main.stet | the rooms, a connection, and the listener |
-| pace.stet | the line that slow commands wait in |
+| hall.stet | the state that all connections share, and where each command goes |
+| hall/ | the hall's parts: a room, seating, moves, bots' turns, replies from a hand, questions, outboxes and silence |
+| talk.stet, pace.stet, main.stet | a connection, the line that slow commands wait in, and the listener |
+| scenes/, main.tests | tests of the whole server on a simulated network, by subject, and the helpers that they share |
+| hall.tests | the random typists that drive the tests in hall/ |
+| screen.tests, reader.tests, helpers.tests | tests that read the board and the reasoning back from their words, and boards and games for any test |
+
+| In test/ | What it does with the built server |
+|-|-|
+| run.stet | plays whole games (games.stet), and then times newcomers (newcomers.stet) |
+| crowd.stet | fills it with clients |
+| edges.stet | half closes a connection, and checks the exit codes |
+| harness.stet | starts it and talks to it, for the others |
