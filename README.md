@@ -122,7 +122,7 @@ A full server turns newcomers away, and never puts out a client that it has gree
 - **The reasoning.** The facts that are picked to explain a yes or a no are true, and are enough to decide it. The conditions that are picked for an unsettled thing would together put it in the bag, and none of them is false.
 - **Moves.** A play is accepted exactly when it's your turn, the bag is yours and each blank names a rival's bag. It changes that one label, just as trying it showed. A refused play or pass changes nothing. A client plays, tries and passes only from its own seat, and only `skip` skips a turn.
 - **Cards.** Only your own play or pass changes your hand. Cards are drawn from the top of the deck and go back under it, and none is lost or made.
-- **Turns and scores.** Turns go round as described above, among those who are still here. A score changes only when a round is scored, by the points above. A game ends just after its last round or when one player is left, and the winners are those still here with the best score.
+- **Turns and scores.** Turns go round as described above, among those who are still here. A score changes only when a round is scored, by the points above. A game ends after its last round or once one player is left, and at no other time. The winners are those still here with the best score.
 - **Privacy.** The board, scores, turn or refusal that comes of a try, a move or leaving depends on no hidden card, apart from the one that's tried or played. The server reads a hand only to show it or to choose a move from it, and addresses a hand or a hint only to that seat's client.
 - **The history.** Each play, pass or skip adds one true entry, and nothing else changes it. You're given all of it but the hands that others traded in, so it gives no hidden card away. It's addressed only to you, and asking changes no game.
 - **Bots and hints.** A chosen play is legal and improves the board by its level's measure, and no legal play beats the choice. The choice depends on no other hand and not on the deck, and a hint changes no game. A bot makes just that move, by the same rules as a person. Once a command has been carried out or a connection has ended, it's not a bot's turn in the room that the client was in.

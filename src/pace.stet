@@ -42,8 +42,8 @@ pub type Pace { streak: Int = 0, last_ran: MonotonicTime }
 
 pub fn Pace.new() -> Pace { Pace { last_ran: Clock.monotonic() } }
 
-// Waits in line, and then does a command's work. `backlog` is the size of the input
-// that's waiting behind it.
+// Waits in line, and then does a command's work. `backlog` is the size of the input that's waiting
+// behind it.
 pub fn Pace.schedule<E>(edit self, backlog: Int, work: fn() fails E) fails E | tasks.CancelReason {
   if Clock.monotonic() - @last_ran >= pause { @streak = 0 }
   @streak += 1
